@@ -1,0 +1,18 @@
+// Helpers for the tests that run the real server on a simulated network, disk and clock. Each of
+// those starts on Monday 2027-03-01, just after 09:00 UTC.
+import server/scenarios { TestClient, anonymous, as_user }
+import ./main
+
+pub fn with_server(scene: fn()) {
+  scenarios.run(main.main, settings: ["ADMIN_NAME=root", "ADMIN_PASSWORD=root password"], scene)
+}
+
+pub fn credentials(name: Str) -> Text { "\{\"name\":\"{name}\",\"password\":\"{name} password\"}" }
+
+pub fn log_in(name: Str) -> TestClient {
+  as_user(name).with_login(anonymous().post("/login", credentials(name)))
+}
+
+pub fn add_member(name: Str) -> TestClient {
+  as_user(name).with_login(anonymous().post("/join", credentials(name)))
+}
