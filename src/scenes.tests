@@ -14,5 +14,6 @@ pub fn log_in(name: Str) -> TestClient {
 }
 
 pub fn add_member(name: Str) -> TestClient {
-  as_user(name).with_login(anonymous().post("/join", credentials(name)))
+  expect log_in("root").post("/members", credentials(name)).status() == 201
+  log_in(name)
 }

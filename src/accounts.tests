@@ -1,0 +1,57 @@
+import tasks
+import server/scenarios { TestClient, anonymous, as_user }
+import ./scenes { add_member, credentials, with_server }
+
+with scenarios
+
+fn member_path(client: TestClient, name: Str) -> Text {
+  everyone = json.decode<MembersResponse>(client.get("/members").body).members
+  member = everyone.first_where(member => member.name == name) else panic("no such member")
+  "/members/{member.id}"
+}
+
+test "only an administrator adds a member" {
+  with_server(() => {
+    ann = add_member("ann")
+    expect anonymous().post("/members", credentials("bo")).status() == 401
+    expect ann.post("/members", credentials("bo")).status() == 403
+    expect scenes.log_in("root").post("/members", credentials("ann")).status() == 409
+    expect ann.get("/members").int_at("members.size") == 2
+  })
+}
+
+test "a disabled member is shut out until they're enabled" {
+  with_server(() => {
+    (root, ann) = (scenes.log_in("root"), add_member("ann"))
+    path = member_path(root, "ann")
+    expect root.patch(path, `{"is_disabled":true}`).status() == 200
+    expect ann.get("/members").status() == 401
+    expect anonymous().post("/login", credentials("ann")).status() == 403
+    expect root.patch(path, `{"is_disabled":false}`).status() == 200
+    expect scenes.log_in("ann").get("/members").status() == 200
+  })
+}
+
+test "the last administrator can't be removed, even by two at once" {
+  with_server(() => {
+    admins = [scenes.log_in("root"), add_member("ann")]
+    paths = [member_path(admins[0], "root"), member_path(admins[0], "ann")]
+    expect admins[1].patch(paths[1], `{"is_admin":true}`).status() == 403
+    expect admins[0].patch(paths[0], `{"is_admin":false}`).status() == 403
+    expect admins[0].patch(paths[1], `{"is_admin":true}`).status() == 200
+    statuses = simulate(only: [], () => {
+      tasks.map_index(2, i => admins[i].patch(paths[1 - i], `{"is_admin":false}`).status())
+    })
+
+    expect statuses.sorted() == [200, 403]
+  })
+}
+
+test "a member replaces the password that they were given" {
+  with_server(() => {
+    change = `{"old_password":"ann password","new_password":"nobody else knows"}`
+    ann = as_user("ann").with_login(add_member("ann").post("/me/password", change))
+    expect ann.get("/members").status() == 200
+    expect anonymous().post("/login", credentials("ann")).status() == 401
+  })
+}
