@@ -30,3 +30,31 @@ test "a field that's badly defined is refused" {
     expect root.post("/fields", `{"name":"A","kind":"text"}`).int_at("id") == 1
   })
 }
+
+test "fields and choices keep their ids when they're renamed" {
+  with_server(() => {
+    (root, ann) = (log_in("root"), add_member("ann"))
+    _ = root.post("/fields", `{"name":"status","kind":"choice","choices":["Open"]}`)
+    _ = root.post("/fields", `{"name":"Due","kind":"date"}`)
+    for (method, path, name, status) in [
+      ("PATCH", "/fields/0", "Status", 200),
+      ("PATCH", "/fields/0", "due", 409),
+      ("PATCH", "/fields/2", "Other", 404),
+      ("PATCH", "/fields/-1", "Other", 404),
+      ("POST", "/fields/0/choices", "Done", 201),
+      ("POST", "/fields/1/choices", "Done", 400),
+      ("PATCH", "/fields/0/choices/0", "Done", 409),
+      ("PATCH", "/fields/0/choices/0", "New", 200),
+      ("PATCH", "/fields/0/choices/2", "Other", 404),
+    ] {
+      body = "\{\"name\":\"{name}\"}"
+      expect ann.call(method, path, body).status() == 403
+      expect root.call(method, path, body).status() == status
+    }
+
+    listed = ann.get("/fields")
+    expect listed.json_at("fields.0")
+      == `{"id":0,"name":"Status","kind":"choice","choices":[{"id":0,"name":"New"},{"id":1,"name":"Done"}]}`
+    expect listed.json_at("fields.1") == `{"id":1,"name":"Due","kind":"date"}`
+  })
+}

@@ -50,3 +50,27 @@ pub fn Field.add_choice(edit self, name: Name) {
 
   @choices.push(name)
 }
+
+// A name may change its capitals, so it only clashes with the others.
+fn check_rename(names: [Name], at: Int, name: Name) {
+  if not (0 <= at < names.size) { fail error.not_found() }
+  if find_name(names, name) is some(holder) and holder != at { fail name_taken() }
+}
+
+pub fn Schema.rename_field(edit self, id: Int, name: Name) {
+  check_rename(@fields.map(field => field.name), id, name)
+  @fields[id].name = name
+}
+
+pub fn Field.rename_choice(edit self, choice: Int, name: Name) {
+  check_rename(@choices, choice, name)
+  @choices[choice] = name
+}
+
+// Returns whether every id of a field or a choice in `earlier` is still valid, with the same kind.
+pub fn Schema.extends(self, earlier: Schema) -> Bool {
+  @fields.size >= earlier.fields.size and every id in 0..earlier.fields.size {
+    @fields[id].kind == earlier.fields[id].kind
+      and @fields[id].choices.size >= earlier.fields[id].choices.size
+  }
+}

@@ -49,5 +49,11 @@ pub State is saved_state.Stored {
 
     by_admin = schemas.all_changes(before.schemas, (_, _, _) => tx.role >= admin_role)
     tx.guard_rule("only an administrator changes the fields", by_admin)
+
+    ids_are_kept = schemas.all_changes(before.schemas, (_, _, saved) => {
+      saved is some(schema) and schema.extends(before.schema())
+    })
+
+    tx.guard_rule("a field keeps its id, its kind and its choices", ids_are_kept)
   }
 }

@@ -1,6 +1,8 @@
 // These tests break each rule in `State.rules` on purpose. The routes never do, so nothing else
 // would notice if a rule were weakened.
 
+import ./fields { Field }
+
 fn sample() -> State {
   var state = State {}, schema = Schema {}
   _ = schema.add_field("Status", :choice)
@@ -32,4 +34,14 @@ test "only an administrator changes the fields" {
   expect broken_by("root", state => state.save_schema(state.schema())) is none
   expect broken_by("ann", state => state.save_schema(state.schema()))
     == "only an administrator changes the fields"
+}
+
+test "a field keeps its id, its kind and its choices" {
+  changed = each(
+    Schema {},
+    Schema { fields: [Field { name: "Status", kind: :text, choices: ["Open"] }] },
+    Schema { fields: [Field { name: "Status", kind: :choice }] },
+  )
+  expect broken_by("root", state => state.save_schema(changed))
+    == "a field keeps its id, its kind and its choices"
 }
