@@ -6,8 +6,22 @@ import json { Json }
 import server/account { Password }
 import server/http { Anyone, Created, NoLimit, Reply, Request, Response, SignedIn, Staff }
 import server/members { Member }
+import server/saved_state { Tx }
 import server/verbs { Verbs }
+import ./calendar
+import ./history { Stamp }
 import ./state { admin_role, database }
+import ./values { Person }
+
+// Says who is making this change, and when.
+pub fn stamp(tx: Tx) -> Stamp {
+  member = tx.members.get(tx.user_id) else panic("whoever is signed in is a member")
+  Stamp {
+    by: Person { name: member.name, id: tx.user_id },
+    at: tx.now,
+    day: calendar.day_of(tx.now),
+  }
+}
 
 pub fn add_routes(edit router: http.Router<Text>) {
   router.write("POST /logout", log_out)

@@ -30,6 +30,8 @@ pub fn Schema.find(self, name: Str) -> FieldId? {
   FieldId(try find_name(@fields.map(field => field.name), name))
 }
 
+pub fn Field.find_choice(self, name: Str) -> Int? { find_name(@choices, name) }
+
 fn name_taken() -> error.Error { error.conflict("That name is in use.", code: "name_taken") }
 
 pub fn Schema.add_field(edit self, name: Name, kind: Kind) -> FieldId {

@@ -11,12 +11,15 @@ import server/http
 import server/members
 import server/saved_state
 import ./accounts
+import ./calendar
 import ./field_routes
+import ./record_routes
 import ./state { admin_role, database }
 
 fn add_routes(edit router: http.Router<Text>) {
   accounts.add_routes(edit router)
   field_routes.add_routes(edit router)
+  record_routes.add_routes(edit router)
   router.health("/healthz", () => true)
 }
 
@@ -28,6 +31,7 @@ fn main() {
   system.private_file_modes()  // so that this machine's other users can't read what it saves
   host = settings.host("HOST") else "127.0.0.1"
   port = settings.port("PORT") else 8080
+  time_zone = calendar.zone_from_settings()
 
   http_config = http.Config {
     max_body: 65_536,
@@ -37,7 +41,7 @@ fn main() {
 
   // Check the settings first, since opening the data may upgrade it, and that can't be undone.
   http_config.validate(host)
-  with saved_state.Store = database.open() {
+  with saved_state.Store = database.open(), settings.Given = settings.give(time_zone) {
     members.add_admin_from_env("ADMIN_NAME", "ADMIN_PASSWORD", database, role: admin_role)
 
     // Up to four cores serve requests. They share what's provided above, and each has its own

@@ -17,3 +17,27 @@ pub fn add_member(name: Str) -> TestClient {
   expect log_in("root").post("/members", credentials(name)).status() == 201
   log_in(name)
 }
+
+// Defines a field of each kind, and returns Ann and Bo.
+pub fn set_up_team() -> (TestClient, TestClient) {
+  root = log_in("root")
+  for field in [
+    `{"name":"Title","kind":"text"}`,
+    `{"name":"Status","kind":"choice","choices":["Open","Doing","Done"]}`,
+    `{"name":"Owner","kind":"person"}`,
+    `{"name":"Due","kind":"date"}`,
+    `{"name":"Cost","kind":"number"}`,
+  ] {
+    expect root.post("/fields", field).status() == 201
+  }
+
+  (add_member("ann"), add_member("bo"))
+}
+
+pub fn add_record(client: TestClient, values: Str) -> Text {
+  client.post("/records", "\{\"values\":{values}}").text_at("id")
+}
+
+pub fn edit_record(client: TestClient, id: Str, values: Str) {
+  expect client.patch("/records/{id}", "\{\"values\":{values}}").status() == 200
+}

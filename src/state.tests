@@ -1,18 +1,22 @@
 // These tests break each rule in `State.rules` on purpose. The routes never do, so nothing else
 // would notice if a rule were weakened.
 
+import error
 import ./fields { Field }
+import ./records
+import ./samples { stamp }
 
 fn sample() -> State {
   var state = State {}, schema = Schema {}
   _ = schema.add_field("Status", :choice)
   schema.fields[0].add_choice("Open")
   state.save_schema(schema)
+  records.create(edit state, "r1", stamp("ann"), Map())
   state
 }
 
 // Returns the name of the rule that stops `user` from making this edit to the sample, if any does.
-fn broken_by(user: Str, make_edit: fn(edit State)) -> Text? {
+fn broken_by(user: Str, make_edit: fn(edit State) fails error.Error) -> Text? {
   before = sample()
   role = if user == "root" { admin_role } else { 0 }
   var after = copy before, tx = saved_state.fake_tx(user, Moment.epoch(), role)
@@ -28,6 +32,11 @@ test "the past never changes" {
   expect broken_by("root", state => state.schemas.remove(1)) == past
   expect broken_by("root", state => state.schemas.put(1, Schema {})) == past
   expect broken_by("root", state => state.schemas.put(each(0, 99), state.schema())) == past
+  expect broken_by("ann", state => state.record_ids.remove("r1")) == past
+  expect broken_by("ann", state => state.record_versions.remove(("r1", 2))) == past
+  deletion = history.Version<Frozen<Values>?> { stamp: stamp("ann"), value: none }
+  expect broken_by("ann", state => state.record_versions.put(("r1", each(1, 2, 99)), deletion))
+    == past
 }
 
 test "only an administrator changes the fields" {
@@ -44,4 +53,10 @@ test "a field keeps its id, its kind and its choices" {
   )
   expect broken_by("root", state => state.save_schema(changed))
     == "a field keeps its id, its kind and its choices"
+}
+
+test "an edit names the member who made it" {
+  expect broken_by("bo", state => records.delete(edit state, "r1", stamp("bo"))) is none
+  expect broken_by("bo", state => records.delete(edit state, "r1", stamp("ann")))
+    == "an edit names the member who made it"
 }

@@ -1,0 +1,17 @@
+// Tables that keep every version of a thing, so that it can be read as it stood at any revision.
+import time
+import server/store
+import ./values { Person }
+
+// Who made an edit, and when. The day is saved too, so that a change of time zone can't move it.
+pub data Stamp { by: Person, at: Moment, day: time.Date }
+
+pub data Version<T> { stamp: Stamp, value: T }
+
+// The key is the thing's id, and the revision that made this version of it.
+pub type History<T: Copy + Owned> = store.Table<(Text, Int), Version<T>>
+
+// Returns the version that was current at `revision`, or none if there wasn't one yet.
+pub fn version_at<T: Copy + Owned>(history: History<T>, id: Str, revision: Int) -> Version<T>? {
+  history.all().under(id).through((id, revision)).reversed().limit(1).values().first()
+}

@@ -1,0 +1,46 @@
+import server/scenarios
+import ./scenes { add_record, edit_record, set_up_team, with_server }
+
+with scenarios
+
+test "a record is created, edited field by field, and deleted" {
+  with_server(() => {
+    (ann, bo) = set_up_team()
+    id = add_record(
+      ann,
+      `{"cost":1.50,"Title":"Tea","Status":"open","Owner":"bo","Due":"2027-03-05"}`,
+    )
+    expect bo.get("/records/{id}").json_at("values")
+      == `{"Title":"Tea","Status":"Open","Owner":"bo","Due":"2027-03-05","Cost":1.5}`
+
+    edit_record(bo, id, `{"Status":"Done","Due":null,"Cost":100}`)
+    expect ann.get("/records/{id}").json_at("values")
+      == `{"Title":"Tea","Status":"Done","Owner":"bo","Cost":100}`
+
+    expect bo.delete("/records/{id}").status() == 204
+    expect ann.get("/records/{id}").status() == 404
+    expect ann.patch("/records/{id}", `{"values":{}}`).status() == 404
+    expect ann.delete("/records/{id}").status() == 404
+  })
+}
+
+test "a value that doesn't fit its field is refused, and the reply says where" {
+  with_server(() => {
+    (ann, _) = set_up_team()
+    for (values, field) in [
+      (`{"Color":"red"}`, "values.Color"),
+      (`{"Title":3}`, "values.Title"),
+      (`{"Title":""}`, "values.Title"),
+      (`{"Title":"a","title":"b"}`, "values.title"),
+      (`{"Status":"Lost"}`, "values.Status"),
+      (`{"Owner":"cy"}`, "values.Owner"),
+      (`{"Due":"2027-02-29"}`, "values.Due"),
+      (`{"Cost":0.00001}`, "values.Cost"),
+      (`{"Cost":1e14}`, "values.Cost"),
+      (`[]`, "values"),
+    ] {
+      reply = ann.post("/records", "\{\"values\":{values}}")
+      expect reply.status() == 400 and reply.text_at("field") == field
+    }
+  })
+}
