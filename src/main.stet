@@ -14,12 +14,14 @@ import ./accounts
 import ./calendar
 import ./field_routes
 import ./record_routes
+import ./view_routes
 import ./state { admin_role, database }
 
 fn add_routes(edit router: http.Router<Text>) {
   accounts.add_routes(edit router)
   field_routes.add_routes(edit router)
   record_routes.add_routes(edit router)
+  view_routes.add_routes(edit router)
   router.health("/healthz", () => true)
 }
 

@@ -41,3 +41,13 @@ pub fn add_record(client: TestClient, values: Str) -> Text {
 pub fn edit_record(client: TestClient, id: Str, values: Str) {
   expect client.patch("/records/{id}", "\{\"values\":{values}}").status() == 200
 }
+
+pub const my_week = """
+  \{"name":"My week","is_shared":true,"group":\{"field":"Status"},"sort":[\{"field":"Due"}],
+  "filter":\{"all":[\{"field":"Owner","op":"is_me"},\{"field":"Due","op":"equal","value":"this_week"}]}}
+  """
+
+// Returns the view's path.
+pub fn add_view(client: TestClient, view: Str) -> Text {
+  "/views/{client.post("/views", view).text_at("id")}"
+}

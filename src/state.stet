@@ -4,9 +4,11 @@
 // a row under it, so the list can be read as it stood at any revision.
 import server/saved_state { Tx }
 import server/store
+import ./definitions { Definition }
 import ./fields { Schema }
 import ./history { History }
 import ./values { Values }
+import ./views { View }
 
 pub const admin_role = 1
 
@@ -18,9 +20,18 @@ pub type State {
   pub record_ids: store.Table<Text, Int> = store.Table(),
   pub record_versions: History<Frozen<Values>?> = store.Table(),  // None marks a deletion.
   pub record_count: Int = 0,                                      // not counting deleted ones
+
+  pub views: store.Table<Text, View, store.InMemory, ViewIndexes> = store.Table(),
+  pub definitions: History<Frozen<Definition>> = store.Table(),  // by view
 }
 
 pub State is store.Tables
+
+pub data ViewIndexes { owner: store.Index<Text> }
+
+pub ViewIndexes is store.Indexes<Text, View> {
+  fn add_keys(edit self, _id: Text, view: View) { @owner.add(view.owner.id) }
+}
 
 pub const database = saved_state.Database<State>.new()
 
@@ -45,8 +56,10 @@ pub State is saved_state.Stored {
 
   fn rules(before: State, after: State, edit tx: Tx) {
     // A new table won't compile until it's listed here.
-    State { revision, schemas, record_ids, record_versions, record_count: _ } = after
+    State { revision, schemas, record_ids, record_versions, record_count: _, views, definitions } =
+      after
 
+    // A row is only ever added, under a new revision. A view's definitions go when it does.
     past_is_fixed = revision >= before.revision
       and schemas.all_changes(
         before.schemas,
@@ -57,6 +70,10 @@ pub State is saved_state.Stored {
         before.record_versions,
         ((_, at), was, _) => was is none and before.revision < at <= revision,
       )
+      and definitions.all_changes(before.definitions, ((view, at), was, _) => {
+        not views.has(view) or (was is none and before.revision < at <= revision)
+      })
+
     tx.guard_rule("the past never changes", past_is_fixed)
 
     is_signed = record_versions.all_new_values(
@@ -64,7 +81,20 @@ pub State is saved_state.Stored {
       version => version.stamp.by.id,
       id => id == tx.user_id,
     )
+      and definitions.all_new_values(
+        before.definitions,
+        version => version.stamp.by.id,
+        id => id == tx.user_id,
+      )
     tx.guard_rule("an edit names the member who made it", is_signed)
+
+    by_owner = views.all_old_rows(before.views, view => view.owner.id == tx.user_id)
+      and views.all_new_values(before.views, view => view.owner.id, id => id == tx.user_id)
+      and definitions.all_changes(before.definitions, ((id, _), _, _) => {
+        (views.get(id) else before.views.get(id))?.owner.id == tx.user_id
+      })
+
+    tx.guard_rule("only its owner changes a view", by_owner)
 
     by_admin = schemas.all_changes(before.schemas, (_, _, _) => tx.role >= admin_role)
     tx.guard_rule("only an administrator changes the fields", by_admin)

@@ -4,7 +4,7 @@
 import error
 import ./fields { Field }
 import ./records
-import ./samples { stamp }
+import ./samples { person, stamp }
 
 fn sample() -> State {
   var state = State {}, schema = Schema {}
@@ -12,6 +12,8 @@ fn sample() -> State {
   schema.fields[0].add_choice("Open")
   state.save_schema(schema)
   records.create(edit state, "r1", stamp("ann"), Map())
+  draft = views.Draft { name: "All", is_shared: true, definition: Definition {} }
+  views.create(edit state, "v1", stamp("ann"), draft)
   state
 }
 
@@ -34,6 +36,7 @@ test "the past never changes" {
   expect broken_by("root", state => state.schemas.put(each(0, 99), state.schema())) == past
   expect broken_by("ann", state => state.record_ids.remove("r1")) == past
   expect broken_by("ann", state => state.record_versions.remove(("r1", 2))) == past
+  expect broken_by("ann", state => state.definitions.remove(("v1", 3))) == past
   deletion = history.Version<Frozen<Values>?> { stamp: stamp("ann"), value: none }
   expect broken_by("ann", state => state.record_versions.put(("r1", each(1, 2, 99)), deletion))
     == past
@@ -59,4 +62,18 @@ test "an edit names the member who made it" {
   expect broken_by("bo", state => records.delete(edit state, "r1", stamp("bo"))) is none
   expect broken_by("bo", state => records.delete(edit state, "r1", stamp("ann")))
     == "an edit names the member who made it"
+}
+
+test "only its owner changes a view" {
+  rule = "only its owner changes a view"
+  for_bo = View { owner: person("bo"), name: "All", is_shared: true }
+  expect broken_by("ann", state => views.delete(edit state, "ann", "v1")) is none
+  expect broken_by("bo", state => views.delete(edit state, "ann", "v1")) == rule
+  expect broken_by("bo", state => state.views.put("v1", for_bo)) == rule
+  expect broken_by("ann", state => state.views.put("v2", for_bo)) == rule
+  expect broken_by("bo", state => {
+    revision = state.next_revision()
+    version = history.Version { stamp: stamp("bo"), value: Frozen.of(Definition {}) }
+    state.definitions.insert(("v1", revision), version)
+  }) == rule
 }

@@ -1,0 +1,53 @@
+import server/scenarios { anonymous }
+import server/two_worlds
+import ./scenes { add_view, log_in, my_week, set_up_team, with_server }
+
+with scenarios
+
+test "a view is private until it's shared, and only its owner changes it" {
+  with_server(() => {
+    (ann, bo) = set_up_team()
+    view = add_view(ann, `{"name":"Everything"}`)
+    expect ann.get("/views").text_at("views.0.name") == "Everything"
+    for other in [bo, log_in("root")] {
+      expect other.get("/views").int_at("views.size") == 0
+      for method in ["GET", "PUT", "DELETE"] {
+        expect other.call(method, view, if method == "PUT" { my_week } else { "" }).status() == 404
+      }
+    }
+
+    expect ann.put(view, my_week).status() == 200
+    expect bo.get("/views").text_at("views.0.owner") == "ann"
+    expect bo.get(view).text_at("filter.all.0.op") == "is_me"
+    expect bo.put(view, my_week).status() == 403
+    expect bo.delete(view).status() == 403
+    expect ann.delete(view).status() == 204
+    expect ann.get(view).status() == 404
+  })
+}
+
+test "a view needs a name, and says what's wrong with its definition" {
+  with_server(() => {
+    (ann, _) = set_up_team()
+    for (body, field) in [
+      (`{}`, "name"),
+      (`{"name":" "}`, "name"),
+      (`{"name":"A","filters":{}}`, "filters"),
+      (`{"name":"A","sort":[{"field":"Size"}]}`, "sort[0].field"),
+    ] {
+      reply = ann.post("/views", body)
+      expect reply.status() == 400 and reply.text_at("field") == field
+    }
+  })
+}
+
+test "nobody else can tell that Ann has a private view" {
+  two_worlds.run(with_server, worlds => {
+    (ann, bo) = set_up_team()
+    _ = worlds.secretly(
+      owner: ann,
+      outsiders: [bo, anonymous()],
+      () => ann.post("/views", `{"name":"Secret plans"}`),
+    )
+  })
+}

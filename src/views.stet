@@ -1,0 +1,62 @@
+// Saving views, and who may use them.
+import error
+import ./definitions { Definition }
+import ./fields { Name }
+import ./history { Stamp, Version }
+import ./state { State }
+import ./values { Person }
+
+pub const max_views_each = 200
+
+pub data View { owner: Person, name: Name, is_shared: Bool }
+
+// What a view's owner sends to create or replace it.
+pub data Draft { name: Name, is_shared: Bool, definition: Definition }
+
+pub fn View.is_visible_to(self, reader: Str) -> Bool { @is_shared or @owner.id == reader }
+
+// Someone else's private view gets 404, as if it didn't exist.
+pub fn visible(state: State, reader: Str, id: Str) -> View {
+  view = error.found(state.views.get(id))
+  if not view.is_visible_to(reader) { fail error.not_found() }
+  view
+}
+
+fn check_owner(state: State, member: Str, id: Str) {
+  if visible(state, member, id).owner.id != member {
+    fail error.forbidden("Only its owner can change a view.")
+  }
+}
+
+// The view has to have existed at `revision`.
+pub fn definition_at(state: State, id: Str, revision: Int) -> Frozen<Definition> {
+  (history.version_at(state.definitions, id, revision) else panic("a view has a definition")).value
+}
+
+fn save_definition(edit state: State, id: Str, stamp: Stamp, definition: Definition) {
+  revision = state.next_revision()
+  state.definitions.insert((id, revision), Version { stamp, value: Frozen.of(definition) })
+}
+
+pub fn create(edit state: State, id: Str, stamp: Stamp, draft: Draft) {
+  if state.views.count_by(it => it.owner, stamp.by.id) >= max_views_each {
+    fail error.conflict("You can have at most {max_views_each} views.", code: "over_quota")
+  }
+
+  state.views.insert(id, View { owner: stamp.by, name: draft.name, is_shared: draft.is_shared })
+  save_definition(edit state, id, stamp, draft.definition)
+}
+
+pub fn update(edit state: State, id: Str, stamp: Stamp, draft: Draft) {
+  check_owner(state, stamp.by.id, id)
+  state.views.put(id, View { owner: stamp.by, name: draft.name, is_shared: draft.is_shared })
+  if draft.definition != definition_at(state, id, state.revision).value {
+    save_definition(edit state, id, stamp, draft.definition)
+  }
+}
+
+pub fn delete(edit state: State, member: Str, id: Str) {
+  check_owner(state, member, id)
+  state.views.remove(id)
+  _ = state.definitions.remove_range(:under(id))
+}
