@@ -15,6 +15,7 @@ import ./calendar
 import ./field_routes
 import ./record_routes
 import ./view_routes
+import ./visit_routes
 import ./state { admin_role, database }
 
 fn add_routes(edit router: http.Router<Text>) {
@@ -22,6 +23,7 @@ fn add_routes(edit router: http.Router<Text>) {
   field_routes.add_routes(edit router)
   record_routes.add_routes(edit router)
   view_routes.add_routes(edit router)
+  visit_routes.add_routes(edit router)
   router.health("/healthz", () => true)
 }
 

@@ -51,3 +51,15 @@ pub const my_week = """
 pub fn add_view(client: TestClient, view: Str) -> Text {
   "/views/{client.post("/views", view).text_at("id")}"
 }
+
+// Opens the view, and returns the visit's path.
+pub fn visit(client: TestClient, view: Str) -> Text {
+  "{view}/visits/{client.post("{view}/visits", "").int_at("number")}"
+}
+
+// Returns the titles of a page's records.
+pub fn titles(page: scenarios.Reply) -> Text {
+  List
+    .filled_by(page.int_at("records.size"), i => page.text_at("records.{i}.values.Title"))
+    .join(" ")
+}

@@ -9,6 +9,7 @@ import ./fields { Schema }
 import ./history { History }
 import ./values { Values }
 import ./views { View }
+import ./visits { Visit }
 
 pub const admin_role = 1
 
@@ -22,7 +23,8 @@ pub type State {
   pub record_count: Int = 0,                                      // not counting deleted ones
 
   pub views: store.Table<Text, View, store.InMemory, ViewIndexes> = store.Table(),
-  pub definitions: History<Frozen<Definition>> = store.Table(),  // by view
+  pub definitions: History<Frozen<Definition>> = store.Table(),       // by view
+  pub visits: store.Table<(Text, Text, Int), Visit> = store.Table(),  // by view, reader and number
 }
 
 pub State is store.Tables
@@ -56,8 +58,16 @@ pub State is saved_state.Stored {
 
   fn rules(before: State, after: State, edit tx: Tx) {
     // A new table won't compile until it's listed here.
-    State { revision, schemas, record_ids, record_versions, record_count: _, views, definitions } =
-      after
+    State {
+      revision,
+      schemas,
+      record_ids,
+      record_versions,
+      record_count: _,
+      views,
+      definitions,
+      visits,
+    } = after
 
     // A row is only ever added, under a new revision. A view's definitions go when it does.
     past_is_fixed = revision >= before.revision
@@ -95,6 +105,12 @@ pub State is saved_state.Stored {
       })
 
     tx.guard_rule("only its owner changes a view", by_owner)
+
+    by_reader = visits.all_changes(before.visits, ((view, reader, _), was, now) => {
+      not views.has(view) or (reader == tx.user_id and (was is none or now is none))
+    })
+
+    tx.guard_rule("only its reader adds or drops a visit, and nobody changes one", by_reader)
 
     by_admin = schemas.all_changes(before.schemas, (_, _, _) => tx.role >= admin_role)
     tx.guard_rule("only an administrator changes the fields", by_admin)

@@ -14,6 +14,7 @@ fn sample() -> State {
   records.create(edit state, "r1", stamp("ann"), Map())
   draft = views.Draft { name: "All", is_shared: true, definition: Definition {} }
   views.create(edit state, "v1", stamp("ann"), draft)
+  _ = visits.open(edit state, "v1", stamp("bo"))
   state
 }
 
@@ -76,4 +77,20 @@ test "only its owner changes a view" {
     version = history.Version { stamp: stamp("bo"), value: Frozen.of(Definition {}) }
     state.definitions.insert(("v1", revision), version)
   }) == rule
+}
+
+test "only its reader adds or drops a visit, and nobody changes one" {
+  rule = "only its reader adds or drops a visit, and nobody changes one"
+  expect broken_by("bo", state => _ = visits.open(edit state, "v1", stamp("bo"))) is none
+  expect broken_by("ann", state => _ = visits.open(edit state, "v1", stamp("bo"))) == rule
+  expect broken_by("ann", state => state.visits.remove(("v1", "bo", 1))) == rule
+  expect broken_by("bo", state => {
+    _ = state.visits.update(("v1", "bo", 1), visit => { visit.point.revision = 0 })
+  }) == rule
+}
+
+test "a view's visits and definitions are deleted with it" {
+  var state = sample()
+  views.delete(edit state, "ann", "v1")
+  expect state.visits.size() == 0 and state.definitions.size() == 0
 }

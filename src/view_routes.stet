@@ -7,6 +7,7 @@ import server/verbs { Verbs }
 import ./accounts
 import ./definition_json { ShownDefinition }
 import ./fields { Name }
+import ./paging { PageSize }
 import ./state { State, database }
 import ./value_json { Names }
 import ./views { Draft }
@@ -28,7 +29,6 @@ fn summarize(id: Str, view: views.View) -> ViewSummary {
 data ViewsResponse { views: List<ViewSummary>, next: Text? }
 ViewsResponse is Json { writes_null = true }
 
-pub type PageSize = Int where 1 <= it <= 200
 data Wanted is http.Query { from: Text = "", limit: PageSize = 50 }
 
 fn list(caller: SignedIn<Text>, request: Request, wanted: Wanted) -> ViewsResponse {

@@ -59,4 +59,5 @@ pub fn delete(edit state: State, member: Str, id: Str) {
   check_owner(state, member, id)
   state.views.remove(id)
   _ = state.definitions.remove_range(:under(id))
+  _ = state.visits.remove_range(:under(id))
 }

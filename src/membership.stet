@@ -1,0 +1,35 @@
+// Which records a reader has in a view, at one point in the list's history.
+//
+// This reads nothing that's later than the point, and never the clock, so its answer for a visit is
+// always the same. Pages and reports both come from here.
+import time { Date }
+import ./definitions { Definition, Row }
+import ./filters { Context }
+import ./records
+import ./state { State }
+import ./views
+
+// The list after some edit, on some day.
+pub data Point { revision: Int, day: Date }
+
+// A view as one member sees it. Both fields are ids.
+pub data Reading { view: Str, reader: Str }
+
+fn row_in(state: State, definition: Definition, reader: Str, point: Point, id: Str) -> Row? {
+  values = try records.values_at(state, id, point.revision)
+  if not definition.filter.matches(values, Context { reader, today: point.day }) { return none }
+  Row { id, values, group: definition.group_of(values, point.day) }
+}
+
+// Returns the rows in the order that their records were created.
+pub fn Reading.rows_at(self, state: State, point: Point) -> List<Row> {
+  definition = views.definition_at(state, @view, point.revision)
+  state.record_ids.all().keys().filter_map(id => row_in(state, definition, @reader, point, id))
+}
+
+// Returns the rows in the view's own order.
+pub fn Reading.arranged_at(self, state: State, point: Point) -> List<Row> {
+  var rows = @rows_at(state, point)
+  views.definition_at(state, @view, point.revision).arrange(edit rows)
+  rows
+}

@@ -1,0 +1,63 @@
+// The routes that open a view, and read it as it stood then.
+import json { Json, Tree }
+import time { Date }
+import server/http { Created, Reply, Request, Response, SignedIn }
+import server/verbs { Verbs }
+import ./accounts
+import ./membership { Reading }
+import ./paging { PageSize }
+import ./row_json { ShownRow }
+import ./state { database }
+import ./visits { Visit }
+
+pub fn add_routes(edit router: http.Router<Text>) {
+  router.write("POST /views/:id/visits", open)
+  router.read("GET /views/:id/visits", list)
+  router.read("GET /views/:id/visits/:number/records", page)
+}
+
+data VisitResponse is Json { number: Int, opened_at: Moment, date: Date }
+data VisitsResponse is Json { visits: List<VisitResponse> }
+
+fn show_visit(number: Int, visit: Visit) -> VisitResponse {
+  VisitResponse { number, opened_at: visit.opened_at, date: visit.point.day }
+}
+
+fn open(caller: SignedIn<Text>, request: Request, id: Str) -> Response {
+  database.write(request, caller, (state, tx) => {
+    number = visits.open(edit state, id, accounts.stamp(tx))
+    visit = visits.find(state, Reading { view: id, reader: tx.user_id }, number)
+    Created(show_visit(number, visit)).respond()
+  })
+}
+
+fn list(caller: SignedIn<Text>, id: Str) -> VisitsResponse {
+  kept = visits.list(database.state(), Reading { view: id, reader: caller.id })
+  VisitsResponse { visits: kept.map(((number, visit)) => show_visit(number, visit)) }
+}
+
+data WantedPage is http.Query { from: Size = 0, limit: PageSize = 50 }
+
+data RecordsResponse { total: Int, records: List<ShownRow>, next: Int? }
+RecordsResponse is Json { writes_null = true }
+
+fn page(
+  caller: SignedIn<Text>,
+  request: Request,
+  id: Str,
+  number: Int,
+  wanted: WantedPage,
+) -> RecordsResponse {
+  database.read(request, state => {
+    reading = Reading { view: id, reader: caller.id }
+    point = visits.find(state, reading, number).point
+    rows = reading.arranged_at(state, point)
+    found = paging.page_of(rows, wanted.from, wanted.limit)
+    schema = state.schema_at(point.revision)
+    RecordsResponse {
+      total: rows.size,
+      records: found.items.map(row => row_json.show_row(schema, row)),
+      next: found.next,
+    }
+  })
+}

@@ -1,0 +1,109 @@
+import server/scenarios { day, kill, start, wait }
+import ./main
+import ./scenes {
+  add_record, add_view, edit_record, log_in, my_week, set_up_team, titles, visit, with_server,
+}
+
+with scenarios
+
+test "a shared view shows each reader their own week, grouped and sorted" {
+  with_server(() => {
+    (ann, bo) = set_up_team()
+    for values in [
+      `{"Title":"a","Owner":"ann","Due":"2027-03-01"}`,
+      `{"Title":"b","Owner":"ann","Due":"2027-03-07","Status":"Open"}`,
+      `{"Title":"c","Owner":"ann","Due":"2027-03-02","Status":"Open"}`,
+      `{"Title":"d","Owner":"ann","Due":"2027-03-08","Status":"Open"}`,
+      `{"Title":"e","Owner":"bo","Due":"2027-03-03","Status":"Done"}`,
+    ] {
+      _ = add_record(ann, values)
+    }
+
+    view = add_view(ann, my_week)
+    anns = ann.get("{visit(ann, view)}/records")
+    expect titles(anns) == "c b a" and anns.int_at("total") == 3 and anns.json_at("next") == "null"
+    expect anns.json_at("records.0.group") == `{"field":"Status","value":"Open"}`
+    expect anns.json_at("records.2.group") == `{"field":"Status","value":null}`
+    expect bo.get("{view}/visits/1/records").status() == 404
+    expect titles(bo.get("{visit(bo, view)}/records")) == "e"
+  })
+}
+
+test "a page is the same after any edit, a rename, a new week and a crash" {
+  with_server(() => {
+    (ann, bo) = set_up_team()
+    ids = List.filled_by(
+      4,
+      i => add_record(ann, "\{\"Title\":\"{i}\",\"Owner\":\"ann\",\"Due\":\"2027-03-0{i + 1}\"}"),
+    )
+    view = add_view(ann, my_week)
+    pages = "{visit(ann, view)}/records?limit=2"
+    (first, second) = (ann.get(pages), ann.get("{pages}&from=2"))
+    expect titles(first) == "0 1" and first.int_at("next") == 2 and titles(second) == "2 3"
+
+    edit_record(bo, ids[0], `{"Due":"2027-03-07"}`)
+    edit_record(bo, ids[3], `{"Status":"Open","Title":"new"}`)
+    expect bo.delete("/records/{ids[2]}").status() == 204
+    _ = add_record(bo, `{"Title":"4","Owner":"ann","Due":"2027-03-01"}`)
+    expect ann.put(view, `{"name":"Everything"}`).status() == 200
+    expect log_in("root").patch("/fields/3", `{"name":"Deadline"}`).status() == 200
+    _ = visit(ann, view)
+    wait(day * 7)
+    kill()
+    start([])
+    expect ann.get(pages).body == first.body and ann.get("{pages}&from=2").body == second.body
+  })
+}
+
+test "a view matches the same records when names are swapped" {
+  with_server(() => {
+    (ann, _) = set_up_team()
+    root = log_in("root")
+    expect root.post("/fields", `{"name":"Stage","kind":"choice","choices":["Open"]}`).status()
+      == 201
+    _ = add_record(ann, `{"Title":"a","Status":"Open"}`)
+    _ = add_record(ann, `{"Title":"b","Status":"Doing","Stage":"Open"}`)
+    view = add_view(ann, `{"name":"Open","filter":{"field":"Status","op":"equal","value":"Open"}}`)
+    for (path, name) in [
+      ("1", "Phase"),
+      ("5", "Status"),
+      ("1/choices/0", "New"),
+      ("1/choices/1", "Open"),
+    ] {
+      expect root.patch("/fields/{path}", "\{\"name\":\"{name}\"}").status() == 200
+      expect titles(ann.get("{visit(ann, view)}/records")) == "a"
+    }
+
+    expect ann.get(view).json_at("filter") == `{"field":"Phase","op":"equal","value":"New"}`
+  })
+}
+
+test "a visit ends with the reader's access, or after 100 more" {
+  with_server(() => {
+    (ann, bo) = set_up_team()
+    view = add_view(ann, my_week)
+    for _ in 0..101 { _ = visit(bo, view) }
+    for (number, status) in [(0, 404), (1, 410), (2, 200), (101, 200), (102, 404)] {
+      expect bo.get("{view}/visits/{number}/records").status() == status
+    }
+
+    kept = bo.get("{view}/visits")
+    expect kept.int_at("visits.size") == 100 and kept.int_at("visits.0.number") == 101
+    expect ann.get("{view}/visits").int_at("visits.size") == 0
+    expect ann.put(view, `{"name":"Private"}`).status() == 200
+    expect bo.get("{view}/visits/101/records").status() == 404
+    expect bo.get("{view}/visits").status() == 404 and bo.post("{view}/visits", "").status() == 404
+    expect ann.delete(view).status() == 204
+  })
+}
+
+test "the day is the one in the server's time zone" {
+  settings = ["ADMIN_NAME=root", "ADMIN_PASSWORD=root password", "TIME_ZONE=Pacific/Honolulu"]
+  scenarios.run(main.main, settings: settings, () => {
+    root = log_in("root")
+    view = add_view(root, `{"name":"All"}`)
+    expect root.post("{view}/visits", "").text_at("date") == "2027-02-28"
+    wait(1h)
+    expect root.post("{view}/visits", "").text_at("date") == "2027-03-01"
+  })
+}

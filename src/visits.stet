@@ -1,0 +1,49 @@
+// Each time that a reader opens a view is a visit. It saves just a point in the list's history,
+// from which its pages are worked out.
+import error
+import ./history { Stamp }
+import ./membership { Point, Reading }
+import ./state { State }
+import ./views
+
+// For each reader of each view.
+pub const kept_visits = 100
+
+pub data Visit { point: Point, opened_at: Moment }
+
+// Visits are numbered from 1, so this is 0 for a reader who has never opened the view.
+fn last_number(state: State, reading: Reading) -> Int {
+  latest = state.visits.all().under((reading.view, reading.reader)).reversed().limit(1).keys()
+  if latest.first() is some((_, _, number)) { number } else { 0 }
+}
+
+// Returns the new visit's number.
+pub fn open(edit state: State, view: Str, stamp: Stamp) -> Int {
+  reader = stamp.by.id
+  _ = views.visible(state, reader, view)
+  number = last_number(state, Reading { view, reader }) + 1
+  point = Point { revision: state.revision, day: stamp.day }
+  state.visits.insert((view, reader, number), Visit { point, opened_at: stamp.at })
+  state.visits.remove((view, reader, number - kept_visits))
+  number
+}
+
+// A visit can only be used while its reader may still see the view.
+pub fn find(state: State, reading: Reading, number: Int) -> Visit {
+  _ = views.visible(state, reading.reader, reading.view)
+  state.visits.get((reading.view, reading.reader, number)) else {
+    if not (1 <= number <= last_number(state, reading)) { fail error.not_found() }
+    fail error.new(
+      410,
+      "Only your last {kept_visits} visits to a view are kept.",
+      code: "visit_gone",
+    )
+  }
+}
+
+// Returns the visits that are kept, with their numbers, newest first.
+pub fn list(state: State, reading: Reading) -> List<(Int, Visit)> {
+  _ = views.visible(state, reading.reader, reading.view)
+  rows = state.visits.all().under((reading.view, reading.reader)).reversed().to_list()
+  rows.map((((_, _, number), visit)) => (number, visit))
+}
