@@ -14,6 +14,7 @@ import ./accounts
 import ./calendar
 import ./field_routes
 import ./record_routes
+import ./report_routes
 import ./view_routes
 import ./visit_routes
 import ./state { admin_role, database }
@@ -24,6 +25,7 @@ fn add_routes(edit router: http.Router<Text>) {
   record_routes.add_routes(edit router)
   view_routes.add_routes(edit router)
   visit_routes.add_routes(edit router)
+  report_routes.add_routes(edit router)
   router.health("/healthz", () => true)
 }
 

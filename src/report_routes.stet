@@ -1,0 +1,83 @@
+// The route that reports what changed between two of a reader's visits.
+import error
+import json { Json }
+import server/http { Request, SignedIn }
+import server/verbs { Verbs }
+import ./definitions { Row }
+import ./fields { Schema }
+import ./membership { Reading }
+import ./paging { PageSize }
+import ./reports { Change }
+import ./row_json { ShownGroup, ShownRow }
+import ./state { database }
+import ./visits
+
+pub fn add_routes(edit router: http.Router<Text>) {
+  router.read("GET /views/:id/visits/:number/changes", report)
+}
+
+// `since` is the number of an earlier visit, or 0 to start from nothing.
+data WantedReport is http.Query { since: Size?, from: Size = 0, limit: PageSize = 50 }
+
+data ShownChange is Json { change: Text, record: ShownRow, from_group: ShownGroup? }
+
+data ReportResponse {
+  since: Int,
+  previous_total: Int,
+  arrived: Int,
+  left: Int,
+  moved: Int,
+  total: Int,
+  changes: List<ShownChange>,
+  next: Int?,
+}
+
+ReportResponse is Json { writes_null = true }
+
+fn show_change(schema: Schema, change: Change) -> ShownChange {
+  record = row_json.show_row(schema, change.row)
+  match change.kind {
+    :arrived => ShownChange { change: "arrived", record, from_group: none }
+    :left => ShownChange { change: "left", record, from_group: none }
+    :moved(from) => ShownChange {
+      change: "moved",
+      record,
+      from_group: row_json.show_group(schema, from),
+    }
+  }
+}
+
+fn report(
+  caller: SignedIn<Text>,
+  request: Request,
+  id: Str,
+  number: Int,
+  wanted: WantedReport,
+) -> ReportResponse {
+  database.read(request, state => {
+    reading = Reading { view: id, reader: caller.id }
+    now = visits.find(state, reading, number).point
+    since = wanted.since else (number - 1)
+    if since >= number {
+      fail error.with_field(error.bad_request("must be an earlier visit"), "since")
+    }
+
+    previous = if since == 0 { none } else { some(visits.find(state, reading, since).point) }
+
+    before = if previous is some(point) { reading.rows_at(state, point) } else { List<Row>() }
+    after = reading.rows_at(state, now)
+    changes = reports.compare(before, after)
+    page = paging.page_of(changes, wanted.from, wanted.limit)
+    schema = state.schema_at(now.revision)
+    ReportResponse {
+      since,
+      previous_total: before.size,
+      arrived: changes.count(change => change.kind is :arrived),
+      left: changes.count(change => change.kind is :left),
+      moved: changes.count(change => change.kind is :moved(_)),
+      total: after.size,
+      changes: page.items.map(change => show_change(schema, change)),
+      next: page.next,
+    }
+  })
+}

@@ -1,0 +1,99 @@
+import server/scenarios { Reply, day, wait }
+import ./scenes {
+  add_record, add_view, edit_record, log_in, my_week, set_up_team, visit, with_server,
+}
+
+with scenarios
+
+// Returns a line such as "a arrived, b left".
+fn summary(reply: Reply) -> Text {
+  lines = List.filled_by(reply.int_at("changes.size"), i => {
+    "{reply.text_at("changes.{i}.record.values.Title")} {reply.text_at("changes.{i}.change")}"
+  })
+
+  lines.join(", ")
+}
+
+// Adds an open task of Ann's.
+fn add_task(client: scenarios.TestClient, title: Str, due: Str) -> Text {
+  add_record(
+    client,
+    "\{\"Title\":\"{title}\",\"Owner\":\"ann\",\"Status\":\"Open\",\"Due\":\"{due}\"}",
+  )
+}
+
+test "a reader who returns is told what arrived, left and moved" {
+  with_server(() => {
+    (ann, bo) = set_up_team()
+    ids = ["a", "b", "c", "d"].map(title => add_task(bo, title, "2027-03-03"))
+    view = add_view(bo, my_week)
+    expect summary(ann.get("{visit(ann, view)}/changes"))
+      == "a arrived, b arrived, c arrived, d arrived"
+
+    edit_record(bo, ids[0], `{"Status":"Done"}`)
+    edit_record(bo, ids[1], `{"Owner":"bo"}`)
+    edit_record(bo, ids[2], `{"Owner":"bo"}`)
+    edit_record(bo, ids[2], `{"Owner":"ann","Cost":3}`)
+    expect bo.delete("/records/{ids[3]}").status() == 204
+    expect bo.delete("/records/{add_task(bo, "gone", "2027-03-03")}").status() == 204
+    _ = add_task(bo, "e", "2027-03-03")
+    _ = visit(bo, view)  // This doesn't use up Ann's report.
+
+    changes = "{visit(ann, view)}/changes"
+    reply = ann.get(changes)
+    expect summary(reply) == "e arrived, b left, d left, a moved"
+    expect reply.text_at("changes.3.from_group.value") == "Open"
+    expect reply.text_at("changes.3.record.group.value") == "Done"
+    counts = ["since", "previous_total", "arrived", "left", "moved", "total"].map(
+      name => reply.int_at(name)
+    )
+    expect counts == [1, 4, 1, 2, 1, 3]
+
+    page = ann.get("{changes}?from=1&limit=2")
+    expect summary(page) == "b left, d left" and page.int_at("next") == 3
+  })
+}
+
+test "a new week alone changes what's due this week" {
+  with_server(() => {
+    (ann, _) = set_up_team()
+    _ = (add_task(ann, "a", "2027-03-07"), add_task(ann, "b", "2027-03-08"))
+    view = add_view(ann, my_week)
+    _ = visit(ann, view)
+    wait(day * 6 + 14h)  // It's Sunday, after 23:00.
+    expect summary(ann.get("{visit(ann, view)}/changes")) == ""
+    wait(1h)
+    expect summary(ann.get("{visit(ann, view)}/changes")) == "b arrived, a left"
+  })
+}
+
+test "a rename is no news" {
+  with_server(() => {
+    (ann, _) = set_up_team()
+    _ = add_task(ann, "a", "2027-03-03")
+    view = add_view(ann, my_week)
+    _ = visit(ann, view)
+    for (path, name) in [("1", "Phase"), ("1/choices/0", "New"), ("2", "Lead"), ("3", "Owner")] {
+      expect log_in("root").patch("/fields/{path}", "\{\"name\":\"{name}\"}").status() == 200
+    }
+
+    expect summary(ann.get("{visit(ann, view)}/changes")) == ""
+  })
+}
+
+test "a reader who missed a report asks for everything since an earlier visit" {
+  with_server(() => {
+    (ann, _) = set_up_team()
+    view = add_view(ann, my_week)
+    for title in ["a", "b", "c"] {
+      _ = add_task(ann, title, "2027-03-03")
+      _ = visit(ann, view)
+    }
+
+    changes = "{view}/visits/3/changes"
+    expect summary(ann.get(changes)) == "c arrived"
+    expect summary(ann.get("{changes}?since=1")) == "b arrived, c arrived"
+    expect summary(ann.get("{changes}?since=0")) == "a arrived, b arrived, c arrived"
+    for since in [-1, 3] { expect ann.get("{changes}?since={since}").status() == 400 }
+  })
+}
