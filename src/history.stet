@@ -15,3 +15,14 @@ pub type History<T: Copy + Owned> = store.Table<(Text, Int), Version<T>>
 pub fn version_at<T: Copy + Owned>(history: History<T>, id: Str, revision: Int) -> Version<T>? {
   history.all().under(id).through((id, revision)).reversed().limit(1).values().first()
 }
+
+// Returns the revision and the stamp of each version that came after `from`, up to and including
+// `to`.
+pub fn stamps_between<T: Copy + Owned>(
+  history: History<T>,
+  id: Str,
+  from: Int,
+  to: Int,
+) -> List<(Int, Stamp)> {
+  history.all().after((id, from)).through((id, to)).map(row => (row.key().1, row.value().stamp))
+}

@@ -3,7 +3,7 @@
 // This reads nothing that's later than the point, and never the clock, so its answer for a visit is
 // always the same. Pages and reports both come from here.
 import time { Date }
-import ./definitions { Definition, Row }
+import ./definitions { Definition, Group, Row }
 import ./filters { Context }
 import ./records
 import ./state { State }
@@ -32,4 +32,14 @@ pub fn Reading.arranged_at(self, state: State, point: Point) -> List<Row> {
   var rows = @rows_at(state, point)
   views.definition_at(state, @view, point.revision).arrange(edit rows)
   rows
+}
+
+pub fn Reading.has(self, state: State, point: Point, id: Str) -> Bool {
+  row_in(state, views.definition_at(state, @view, point.revision), @reader, point, id) is not none
+}
+
+// Returns the group that the record would be in, whether or not it matches, if it exists.
+pub fn Reading.group_at(self, state: State, point: Point, id: Str) -> Group? {
+  values = try records.values_at(state, id, point.revision)
+  views.definition_at(state, @view, point.revision).group_of(values, point.day)
 }

@@ -3,6 +3,8 @@ import error
 import json { Json }
 import server/http { Request, SignedIn }
 import server/verbs { Verbs }
+import ./cause_json { ShownCause }
+import ./causes
 import ./definitions { Row }
 import ./fields { Schema }
 import ./membership { Reading }
@@ -19,7 +21,12 @@ pub fn add_routes(edit router: http.Router<Text>) {
 // `since` is the number of an earlier visit, or 0 to start from nothing.
 data WantedReport is http.Query { since: Size?, from: Size = 0, limit: PageSize = 50 }
 
-data ShownChange is Json { change: Text, record: ShownRow, from_group: ShownGroup? }
+data ShownChange is Json {
+  change: Text,
+  record: ShownRow,
+  from_group: ShownGroup?,
+  cause: ShownCause,
+}
 
 data ReportResponse {
   since: Int,
@@ -34,17 +41,14 @@ data ReportResponse {
 
 ReportResponse is Json { writes_null = true }
 
-fn show_change(schema: Schema, change: Change) -> ShownChange {
-  record = row_json.show_row(schema, change.row)
-  match change.kind {
-    :arrived => ShownChange { change: "arrived", record, from_group: none }
-    :left => ShownChange { change: "left", record, from_group: none }
-    :moved(from) => ShownChange {
-      change: "moved",
-      record,
-      from_group: row_json.show_group(schema, from),
-    }
+fn show_change(schema: Schema, change: Change, cause: ShownCause) -> ShownChange {
+  (word, from_group): (Str, ShownGroup?) = match change.kind {
+    :arrived => ("arrived", none)
+    :left => ("left", none)
+    :moved(from) => ("moved", row_json.show_group(schema, from))
   }
+
+  ShownChange { change: word, record: row_json.show_row(schema, change.row), from_group, cause }
 }
 
 fn report(
@@ -69,6 +73,12 @@ fn report(
     changes = reports.compare(before, after)
     page = paging.page_of(changes, wanted.from, wanted.limit)
     schema = state.schema_at(now.revision)
+    shown = page.items.map(change => {
+      from = previous else return show_change(schema, change, :first_visit)
+      step = causes.cause_of(state, reading, change, from, now)
+      show_change(schema, change, cause_json.show_cause(state, schema, change.row.id, step))
+    })
+
     ReportResponse {
       since,
       previous_total: before.size,
@@ -76,7 +86,7 @@ fn report(
       left: changes.count(change => change.kind is :left),
       moved: changes.count(change => change.kind is :moved(_)),
       total: after.size,
-      changes: page.items.map(change => show_change(schema, change)),
+      changes: shown,
       next: page.next,
     }
   })

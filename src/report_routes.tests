@@ -97,3 +97,86 @@ test "a reader who missed a report asks for everything since an earlier visit" {
     for since in [-1, 3] { expect ann.get("{changes}?since={since}").status() == 400 }
   })
 }
+
+// Returns to the view, where one thing has to have changed.
+fn only_change(client: scenarios.TestClient, view: Str) -> Reply {
+  reply = client.get("{visit(client, view)}/changes")
+  expect reply.int_at("changes.size") == 1
+  reply
+}
+
+fn cause(reply: Reply, names: [Str]) -> Text {
+  names.map(name => reply.text_at("changes.0.cause.{name}")).join(" ")
+}
+
+test "each kind of cause is named" {
+  with_server(() => {
+    (ann, bo) = set_up_team()
+    id = add_task(bo, "a", "2027-03-03")
+    view = add_view(bo, my_week)
+    expect cause(only_change(ann, view), ["type"]) == "first_visit"
+
+    edit_record(bo, id, `{"Owner":null,"Cost":2}`)
+    edited = only_change(ann, view)
+    expect cause(edited, ["type", "by"]) == "record_edited bo"
+    expect edited.is_time_near("changes.0.cause.at", 0s)
+    expect edited.json_at("changes.0.cause.fields")
+      == `[{"field":"Owner","from":"ann","to":null},{"field":"Cost","from":null,"to":2}]`
+
+    other = add_task(ann, "b", "2027-03-04")
+    expect cause(only_change(ann, view), ["type", "by"]) == "record_created ann"
+    wait(day * 10)
+    expect cause(only_change(ann, view), ["type", "date"]) == "date_changed 2027-03-08"
+    expect bo.put(view, `{"name":"Mine","is_shared":true,"filter":{"field":"Owner","op":"is_me"}}`)
+        .status()
+      == 200
+    expect cause(only_change(ann, view), ["type", "by"]) == "view_edited bo"
+    expect bo.delete("/records/{other}").status() == 204
+    expect cause(only_change(ann, view), ["type", "by"]) == "record_deleted bo"
+  })
+}
+
+test "the cause is the last thing that made the difference, and not just the last edit" {
+  with_server(() => {
+    (ann, bo) = set_up_team()
+    view = add_view(ann, my_week)
+    id = add_task(bo, "a", "2027-04-01")
+    _ = visit(ann, view)
+    for edits in [
+      `{"Due":"2027-03-02"}`,
+      `{"Due":null}`,
+      `{"Due":"2027-03-04"}`,
+      `{"Status":"Doing"}`,
+    ] {
+      edit_record(bo, id, edits)
+    }
+
+    expect cause(only_change(ann, view), ["fields.0.to"]) == "2027-03-04"
+
+    // Its group changes while it's out of the view.
+    for edits in [`{"Owner":"bo"}`, `{"Status":"Done"}`, `{"Owner":"ann"}`] {
+      edit_record(bo, id, edits)
+    }
+
+    expect cause(only_change(ann, view), ["fields.0.to"]) == "Done"
+
+    // It has already left when it's deleted.
+    wait(day * 8)
+    expect bo.delete("/records/{id}").status() == 204
+    expect cause(only_change(ann, view), ["date"]) == "2027-03-08"
+  })
+}
+
+test "a record moves to overdue on the day after it's due" {
+  with_server(() => {
+    (ann, _) = set_up_team()
+    _ = add_task(ann, "a", "2027-03-09")
+    view = add_view(ann, `{"name":"Soon","group":{"field":"Due","by":"urgency"}}`)
+    _ = visit(ann, view)
+    wait(day * 12)
+    reply = only_change(ann, view)
+    expect summary(reply) == "a moved" and cause(reply, ["date"]) == "2027-03-10"
+    expect reply.text_at("changes.0.from_group.value") == "later"
+    expect reply.text_at("changes.0.record.group.value") == "overdue"
+  })
+}
