@@ -1,4 +1,6 @@
 import tasks
+import server/access_test { Customer }
+import server/request_search
 import server/scenarios { TestClient, anonymous, as_user }
 import ./scenes { add_member, credentials, with_server }
 
@@ -54,4 +56,38 @@ test "a member replaces the password that they were given" {
     expect ann.get("/members").status() == 200
     expect anonymous().post("/login", credentials("ann")).status() == 401
   })
+}
+
+// Sends a working request to each route that takes free-form JSON, for the searches to start from.
+fn set_up_customer(name: Str) -> Customer {
+  (root, member) = (scenes.log_in("root"), add_member(name))
+  field = "\{\"name\":\"{name}\",\"kind\":\"choice\",\"choices\":[\"Yes\"]}"
+  expect root.post("/fields", field).status() == 201
+  record =
+    scenes.add_record(member, "\{\"Title\":\"{name}\",\"Owner\":\"{name}\",\"Due\":\"2027-03-02\"}")
+  view = scenes.add_view(member, "\{\"name\":\"{name}\"}")
+  _ = scenes.visit(member, view)
+  scenes.edit_record(member, record, `{"Status":"Open","Cost":2}`)
+  expect member.put(view, scenes.my_week).status() == 200
+  expect member.get("{scenes.visit(member, view)}/changes").status() == 200
+  Customer {
+    people: [root, member],
+    refused: [(member, "POST PATCH /fields/*"), (member, "POST PATCH /members/*")],
+  }
+}
+
+fn with_fields(scene: fn()) {
+  with_server(() => {
+    scenes.define_fields()
+    scene()
+  })
+}
+
+test "a stranger is refused everywhere, and a member wherever it's for administrators" {
+  set_time_limit(5m)
+  access_test.run(with_fields, set_up_customer, [:shared("/*")])
+}
+
+test "no sequence of requests breaks a rule or panics" (seed: request_search.Seed) {
+  request_search.run(with_fields, seed, set_up_customer)
 }

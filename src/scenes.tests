@@ -18,8 +18,7 @@ pub fn add_member(name: Str) -> TestClient {
   log_in(name)
 }
 
-// Defines a field of each kind, and returns Ann and Bo.
-pub fn set_up_team() -> (TestClient, TestClient) {
+pub fn define_fields() {
   root = log_in("root")
   for field in [
     `{"name":"Title","kind":"text"}`,
@@ -30,7 +29,11 @@ pub fn set_up_team() -> (TestClient, TestClient) {
   ] {
     expect root.post("/fields", field).status() == 201
   }
+}
 
+// Defines a field of each kind, and returns Ann and Bo.
+pub fn set_up_team() -> (TestClient, TestClient) {
+  define_fields()
   (add_member("ann"), add_member("bo"))
 }
 

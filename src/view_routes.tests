@@ -49,5 +49,11 @@ test "nobody else can tell that Ann has a private view" {
       outsiders: [bo, anonymous()],
       () => ann.post("/views", `{"name":"Secret plans"}`),
     )
+
+    // The test can't make up these requests by itself.
+    scenes.edit_record(bo, scenes.add_record(bo, `{"Title":"a"}`), `{"Title":"b"}`)
+    own = add_view(bo, `{"name":"Secret plans"}`)
+    _ = bo.put(own, my_week)
+    _ = bo.get("{scenes.visit(bo, own)}/changes")
   })
 }

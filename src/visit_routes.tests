@@ -1,3 +1,4 @@
+import tasks
 import server/scenarios { day, kill, start, wait }
 import ./main
 import ./scenes {
@@ -105,5 +106,71 @@ test "the day is the one in the server's time zone" {
     expect root.post("{view}/visits", "").text_at("date") == "2027-02-28"
     wait(1h)
     expect root.post("{view}/visits", "").text_at("date") == "2027-03-01"
+  })
+}
+
+// Follows `next` to the end, a record at a time, and returns their ids.
+fn page_through(client: scenarios.TestClient, path: Str) -> List<Text> {
+  var ids = List<Text>(), next: Int? = 0
+  while next is some(from) {
+    page = json.parse(client.get("{path}/records?limit=1&from={from}").body)
+    for row in page.at("records").items() { ids.push(row.at("id").text()) }
+    next = page.at("next").opt_int()
+  }
+
+  ids
+}
+
+test "reports add up when a reader opens a view twice at once, while others edit" {
+  with_server(() => {
+    (ann, bo) = set_up_team()
+    task = `{"Owner":"ann","Due":"2027-03-03"}`
+    ids = List.filled_by(3, _ => add_record(bo, task))
+    view = add_view(ann, my_week)
+    _ = visit(ann, view)
+    seen = simulate(only: [], () => tasks.map_index(4, i => {
+      if i < 2 {
+        path = visit(ann, view)
+        return some((path, page_through(ann, path)))
+      }
+
+      edit_record(bo, ids[i - 2], if i == 2 { `{"Owner":"bo"}` } else { `{"Due":"2027-03-05"}` })
+      _ = add_record(bo, task)
+      none
+    }))
+
+    var had = Set.of(ids)
+    for number in 2..=3 {
+      path = "{view}/visits/{number}"
+      for change in json.parse(ann.get("{path}/changes").body).at("changes").items() {
+        id = change.at("record").at("id").text()
+        expect had.has(id) == (change.at("change").text() == "left")
+        if had.has(id) { _ = had.swap_remove(id) } else { had.add(id) }
+      }
+
+      paged = page_through(ann, path)
+      expect paged.sorted() == had.keys().sorted() and seen.has(some((path, paged)))
+    }
+  })
+}
+
+test "whatever fails, retrying an edit and a visit reports the edit once" {
+  with_server(() => {
+    (ann, bo) = set_up_team()
+    view = add_view(ann, `{"name":"Everything"}`)
+    _ = visit(ann, view)
+    (adding, opening) =
+      (bo.with_header("idempotency-key", "a"), ann.with_header("idempotency-key", "b"))
+    simulate(() => {
+      if adding.post("/records", `{"values":{}}`).end is :status(201) {
+        _ = opening.post("{view}/visits", "")
+      }
+    })
+
+    id = add_record(adding, "\{}")
+    expect visit(opening, view) == "{view}/visits/2"
+    report = ann.get("{view}/visits/2/changes")
+    expect report.int_at("arrived") == 1 and report.text_at("changes.0.record.id") == id
+    expect ann.get("{visit(ann, view)}/changes").int_at("changes.size") == 0
   })
 }
