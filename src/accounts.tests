@@ -61,8 +61,13 @@ test "a member replaces the password that they were given" {
 // Sends a working request to each route that takes free-form JSON, for the searches to start from.
 fn set_up_customer(name: Str) -> Customer {
   (root, member) = (scenes.log_in("root"), add_member(name))
-  field = "\{\"name\":\"{name}\",\"kind\":\"choice\",\"choices\":[\"Yes\"]}"
-  expect root.post("/fields", field).status() == 201
+  field = "\{\"name\":\"{name}\",\"kind\":\"choice\",\"choices\":[\"Yes\",\"No\"]}"
+  choices = "/fields/{root.post("/fields", field).int_at("id")}/choices"
+  expect root.patch("{choices}/0", `{"name":"Maybe"}`).status() == 200
+  for kind in ["number", "date", "person"] {
+    expect root.post("/fields", "\{\"name\":\"{name} {kind}\",\"kind\":\"{kind}\"}").status() == 201
+  }
+
   record =
     scenes.add_record(member, "\{\"Title\":\"{name}\",\"Owner\":\"{name}\",\"Due\":\"2027-03-02\"}")
   view = scenes.add_view(member, "\{\"name\":\"{name}\"}")

@@ -1,7 +1,7 @@
 import ./definitions { Definition }
 import ./fields { FieldId }
 import ./filters { Period }
-import ./samples { date, stamp }
+import ./samples { date, stamp, text }
 import ./values { Value }
 import ./views
 import ./records
@@ -29,7 +29,7 @@ test "a change still has a cause if the clock was set back, or far ahead" {
     edit state,
     "r",
     stamp("bo", "2037-01-01"),
-    Map.of_pairs([(FieldId(1), some(Value.text("a")))]),
+    Map.of_pairs([(FieldId(1), some(text("a")))]),
   )
   to = Point { revision: state.revision, day: date("2027-02-20") }
 

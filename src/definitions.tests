@@ -1,4 +1,4 @@
-import ./samples { date, person }
+import ./samples { date, person, text }
 
 // Makes a row from each pair of values, for fields 0 and 1. Returns their positions once arranged.
 fn arranged(definition: Definition, pairs: [(Value?, Value?)]) -> Text {
@@ -17,7 +17,7 @@ fn arranged(definition: Definition, pairs: [(Value?, Value?)]) -> Text {
 
 test "each kind of value sorts both ways, with ties in order and empty fields last" {
   kinds: List<(Value, Value)> = [
-    (:text("apple"), :text("Banana")),
+    (text("apple"), text("Banana")),
     (:number(9), :number(10)),
     (:date(date("1969-12-31")), :date(date("2027-01-01"))),
     (:choice(0), :choice(1)),
@@ -50,7 +50,7 @@ test "a later sort term breaks ties, as the first does within a group" {
 test "a group stays together beside one whose text is nearly the same" {
   long = "a".repeat(300)
   for (one, other) in [("Tea", "tea"), ("{long}1", "{long}2")] {
-    pairs: List<(Value?, Value?)> = [(:text(one), none), (:text(other), none), (:text(one), none)]
+    pairs: List<(Value?, Value?)> = [(text(one), none), (text(other), none), (text(one), none)]
     expect arranged(Definition { grouping: Grouping { field: 0 } }, pairs) == "021"
   }
 }

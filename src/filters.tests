@@ -1,4 +1,4 @@
-import ./samples { date, person }
+import ./samples { date, person, text }
 
 fn passes(wanted: Test, value: Value, today: Str = "2027-03-03") -> Bool {
   record: Values = Map.of_pairs([(FieldId(0), value)])
@@ -7,11 +7,11 @@ fn passes(wanted: Test, value: Value, today: Str = "2027-03-03") -> Bool {
 
 expect passes(:is_me, :person(person("ann")))
 expect not passes(:is_me, :person(person("bo")))
-expect not passes(:is_empty, :text("a"))
-expect passes(:contains("ÉT"), :text("L'été"))
-expect not passes(:contains("et"), :text("L'été"))
+expect not passes(:is_empty, text("a"))
+expect passes(:contains("ÉT"), text("L'été"))
+expect not passes(:contains("et"), text("L'été"))
 expect passes(:compare(:equal, :choice(1)), :choice(1))
-expect not passes(:compare(:equal, :text("tea")), :text("Tea"))
+expect not passes(:compare(:equal, text("tea")), text("Tea"))
 
 test "each comparison, below, at and above its value" {
   for (comparison, expected) in [

@@ -1,6 +1,6 @@
-import ./samples { stamp }
+import ./samples { stamp, text }
 
-fn title(text: Str) -> Patch { Map.of_pairs([(FieldId(0), some(Value.text(text)))]) }
+fn title(words: Str) -> Patch { Map.of_pairs([(FieldId(0), some(text(words)))]) }
 
 test "a record can be read as it stood at each revision" {
   var state = State {}
@@ -13,13 +13,13 @@ test "a record can be read as it stood at each revision" {
   delete(edit state, "r1", stamp("ann"))
   titles =
     List.filled_by(5, revision => values_at(state, "r1", revision).map(record => record.value[0]))
-  expect titles == [none, :text("first"), :text("first"), :text("second"), none]
+  expect titles == [none, text("first"), text("first"), text("second"), none]
 }
 
 test "a record's text is limited, over all of its fields" {
   var state = State {}
   create(edit state, "r1", stamp("ann"), title("a".repeat(16_384)))
-  more = Map.of_pairs([(FieldId(1), some(Value.text("a")))])
+  more = Map.of_pairs([(FieldId(1), some(text("a")))])
   expect update(edit state, "r1", stamp("ann"), more) fails error.Error { status: 400, .. }
 }
 

@@ -12,10 +12,11 @@ import ./paging { PageSize }
 import ./reports { Change }
 import ./row_json { ShownGroup, ShownRow }
 import ./state { database }
+import ./visit_routes { scans_the_list }
 import ./visits
 
 pub fn add_routes(edit router: http.Router<Text>) {
-  router.read("GET /views/:id/visits/:number/changes", report)
+  router.with(scans_the_list, group => group.read("GET /views/:id/visits/:number/changes", report))
 }
 
 // `since` is the number of an earlier visit, or 0 to start from nothing.

@@ -1,9 +1,11 @@
 // Values for the tests that call the code directly.
 import time
 import ./history { Stamp }
-import ./values { Person }
+import ./values { Person, Value }
 
-pub fn date(text: Str) -> time.Date { time.Date.parse(text) else panic("that isn't a date") }
+pub fn text(take words: Text) -> Value { :text(Frozen.of(words)) }
+
+pub fn date(day: Str) -> time.Date { time.Date.parse(day) else panic("that isn't a date") }
 
 pub fn person(name: Str) -> Person { Person { name, id: name } }
 

@@ -25,7 +25,7 @@ const max_units = 999_999_999_999_999_999
 pub fn Names.read_value(self, id: FieldId, node: Node) -> Value {
   field = @schema.fields[id]
   match field.kind {
-    :text => :text(node.text(min: 1))
+    :text => :text(Frozen.of(node.text(min: 1)))
     :number => :number(Number.units(node.decimal(-max_units, max_units, Number.places)))
     :date =>
       :date(time.Date.parse(node.text()) else fail node.error("must be a date, as YYYY-MM-DD"))
@@ -51,7 +51,7 @@ pub fn Names.read_patch(self, node: Node) -> Patch {
 
 pub fn show_value(field: Field, value: Value) -> Tree {
   match value {
-    :text(text) => :text(text)
+    :text(text) => :text(text.value)
     :number(number) => {
       :number(
         json.Number.of(number.text().without_trailing_zeros()) else panic("a decimal is valid JSON")

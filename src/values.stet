@@ -8,7 +8,7 @@ pub data Person { name: Text, id: Text }
 pub type Number = Decimal(4)
 
 pub type Value =
-  | text(Text)
+  | text(Frozen<Text>)  // shared, since each row of a view that's grouped by it holds it too
   | number(Number)
   | date(time.Date)
   | choice(Int)  // a position in the field's choices

@@ -10,10 +10,13 @@ import ./row_json { ShownRow }
 import ./state { database }
 import ./visits { Visit }
 
+// A scan of a long list takes more CPU time than a busy server would otherwise give it.
+pub const scans_the_list = http.Options { slow: :finish }
+
 pub fn add_routes(edit router: http.Router<Text>) {
   router.write("POST /views/:id/visits", open)
   router.read("GET /views/:id/visits", list)
-  router.read("GET /views/:id/visits/:number/records", page)
+  router.with(scans_the_list, group => group.read("GET /views/:id/visits/:number/records", page))
 }
 
 data VisitResponse is Json { number: Int, opened_at: Moment, date: Date }

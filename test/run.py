@@ -1,45 +1,136 @@
 #!/usr/bin/env python3
-"""Runs the built server on real sockets and files."""
+"""Runs the built server on real sockets and files, with as many records as it allows.
+
+RECORDS and TEXT_BYTES set the list's size, for a run by hand.
+"""
 import http.client
 import json
 import os
 import subprocess
+import time
+from concurrent.futures import ThreadPoolExecutor
 
 PASSWORD = "a long password"
+MAX_RECORDS = 100_000
+RECORDS = int(os.environ.get("RECORDS", MAX_RECORDS))
+TEXT_BYTES = int(os.environ.get("TEXT_BYTES", 40))
 
 
 def start():
     settings = dict(os.environ, ADMIN_NAME="root", ADMIN_PASSWORD=PASSWORD)
-    server = subprocess.Popen([os.environ["PROGRAM"]], env=settings, stdout=subprocess.PIPE)
+    with open("server.log", "a") as log:
+        server = subprocess.Popen(
+            [os.environ["PROGRAM"]], env=settings, stdout=subprocess.PIPE, stderr=log
+        )
     assert server.stdout.readline(), "the server didn't start"
     return server
 
 
-class Client:
-    def __init__(self):
-        self.connection = http.client.HTTPConnection("127.0.0.1", int(os.environ["PORT"]))
-        self.headers = {"content-type": "application/json"}
-        token = self.call("POST", "/login", {"name": "root", "password": PASSWORD})["token"]
-        self.headers["authorization"] = "Bearer " + token
-
-    def call(self, method, path, body=None, status=None):
-        text = None if body is None else json.dumps(body)
-        self.connection.request(method, path, text, self.headers)
-        response = self.connection.getresponse()
-        reply = response.read()
-        is_expected = response.status == status if status else response.status < 300
-        assert is_expected, (method, path, response.status, reply[:300])
-        return json.loads(reply) if reply else None
+def call(method, path, body=None, status=None, connection=None):
+    connection = connection or connect()
+    connection.request(method, path, None if body is None else json.dumps(body), headers)
+    response = connection.getresponse()
+    reply = response.read()
+    is_expected = response.status == status if status else response.status < 300
+    assert is_expected, (method, path, response.status, reply[:300])
+    return json.loads(reply) if reply else None
 
 
+def connect():
+    return http.client.HTTPConnection("127.0.0.1", int(os.environ["PORT"]))
+
+
+def timed_get(label, path):
+    began = time.monotonic()
+    reply = call("GET", path)
+    print(f"{label}: {time.monotonic() - began:.2f} s", flush=True)
+    return reply
+
+
+def add_records(numbers):
+    connection = connect()
+    for n in numbers:
+        values = {
+            "Title": f"Task {n * 7919 % RECORDS:06}".rjust(TEXT_BYTES, "x"),
+            "Status": ["Open", "Done"][n % 2],
+            "Owner": "root",
+            "Due": f"2001-{n % 12 + 1:02}-{n % 28 + 1:02}",
+            "Cost": n,
+        }
+        call("POST", "/records", {"values": values}, connection=connection)
+
+
+def fill_list():
+    for name, kind in [("Title", "text"), ("Owner", "person"), ("Due", "date"), ("Cost", "number")]:
+        call("POST", "/fields", {"name": name, "kind": kind})
+    call("POST", "/fields", {"name": "Status", "kind": "choice", "choices": ["Open", "Done"]})
+    with ThreadPoolExecutor(16) as pool:
+        list(pool.map(add_records, [range(i, RECORDS, 16) for i in range(16)]))
+    if RECORDS == MAX_RECORDS:
+        call("POST", "/records", {"values": {}}, status=409)
+
+
+def open_view(view):
+    return f"{view}/visits/{call('POST', view + '/visits')['number']}"
+
+
+def check_ordinary_view():
+    """Returns the path of a page, and what it holds."""
+    definition = {
+        "name": "Mine",
+        "filter": {"field": "Owner", "op": "is_me"},
+        "group": {"field": "Status"},
+        "sort": [{"field": "Cost", "descending": True}],
+    }
+    view = "/views/" + call("POST", "/views", definition)["id"]
+    visit = open_view(view)
+    page = timed_get("a page", f"{visit}/records?limit=200")
+    costs = [row["values"]["Cost"] for row in page["records"]]
+    assert page["total"] == RECORDS and costs == list(range(RECORDS - 2, RECORDS - 402, -2))
+
+    for row in page["records"]:
+        call("PATCH", "/records/" + row["id"], {"values": {"Status": "Done"}})
+    report = timed_get("a report", f"{open_view(view)}/changes?limit=200")
+    assert [report[count] for count in ["arrived", "left", "moved"]] == [0, 0, 200]
+
+    # Several readers scan the list at once.
+    with ThreadPoolExecutor(4) as pool:
+        pages = pool.map(lambda _: call("GET", f"{visit}/records?limit=200"), range(16))
+        assert all(again == page for again in pages), "the page changed"
+    return f"{visit}/records?limit=200", page
+
+
+def check_largest_view():
+    misses = [{"field": "Title", "op": "contains", "value": f"none {i}"} for i in range(98)]
+    definition = {
+        "name": "Largest",
+        "filter": {"any": misses + [{"field": "Due", "op": "less_than", "value": "today"}]},
+        "group": {"field": "Title"},
+        "sort": [{"field": name} for name in ["Owner", "Status", "Due", "Title", "Cost"]],
+    }
+    view = "/views/" + call("POST", "/views", definition)["id"]
+    visit = open_view(view)
+    page = timed_get("the largest view's page", f"{visit}/records?limit=200&from={RECORDS - 200}")
+    assert len(page["records"]) == 200 and page["next"] is None
+
+    call("PUT", view, dict(definition, group={"field": "Due", "by": "urgency"}))
+    report = timed_get("the largest view's report", f"{open_view(view)}/changes?limit=200")
+    assert report["moved"] == RECORDS and report["changes"][0]["cause"]["type"] == "view_edited"
+
+
+headers = {"content-type": "application/json"}
 server = start()
 try:
-    Client().call("POST", "/fields", {"name": "Title", "kind": "text"})
+    token = call("POST", "/login", {"name": "root", "password": PASSWORD})["token"]
+    headers["authorization"] = "Bearer " + token
+    fill_list()
+    path, page = check_ordinary_view()
+    check_largest_view()
     server.kill()
     server.wait()
 
     server = start()
-    Client().call("POST", "/fields", {"name": "Title", "kind": "text"}, status=409)
+    assert call("GET", path) == page, "the page changed"
     server.terminate()
     assert server.wait(30) == 0, "the server didn't stop cleanly"
 finally:
