@@ -72,6 +72,8 @@ fn read_filter(names: Names, node: Node, depth: Int, edit parts: Int) -> Filter 
   for word in ["all", "any", "not"] {
     inner = node.get(word) else continue
     node.deny_unknown_names([word])
+
+    // allow(may-not-terminate): each call goes one level deeper, and the depth is limited above.
     if word == "not" {
       return :negated(read_filter(names, inner, depth + 1, edit parts))
     }

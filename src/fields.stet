@@ -60,6 +60,8 @@ fn check_rename(names: [Name], at: Int, name: Name) {
 }
 
 pub fn Schema.rename_field(edit self, id: Int, name: Name) {
+  claim @extends(old self)
+
   check_rename(@fields.map(field => field.name), id, name)
   @fields[id].name = name
 }

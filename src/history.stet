@@ -26,3 +26,12 @@ pub fn stamps_between<T: Copy + Owned>(
 ) -> List<(Int, Stamp)> {
   history.all().after((id, from)).through((id, to)).map(row => (row.key().1, row.value().stamp))
 }
+
+// Returns whether each version that was added since `before` names this member.
+pub fn are_edits_by<T: Copy + Owned + Equal>(
+  history: History<T>,
+  before: History<T>,
+  member: Str,
+) -> Bool {
+  history.all_new_values(before, version => version.stamp.by.id, id => id == member)
+}

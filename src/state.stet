@@ -70,33 +70,24 @@ pub State is saved_state.Stored {
     } = after
 
     // A row is only ever added, under a new revision. A view's definitions go when it does.
-    past_is_fixed = revision >= before.revision
-      and schemas.all_changes(
-        before.schemas,
-        (at, was, _) => was is none and before.revision < at <= revision,
-      )
+    past = before.revision
+    past_is_fixed = past <= revision
       and record_ids.all_old_rows(before.record_ids, _ => false)
-      and record_versions.all_changes(
-        before.record_versions,
-        ((_, at), was, _) => was is none and before.revision < at <= revision,
-      )
+      and schemas.all_changes(before.schemas, (at, was, _) => was is none and past < at <= revision)
+      and record_versions.all_changes(before.record_versions, ((_, at), was, _) => {
+        was is none and past < at <= revision
+      })
       and definitions.all_changes(before.definitions, ((view, at), was, _) => {
-        not views.has(view) or (was is none and before.revision < at <= revision)
+        not views.has(view) or (was is none and past < at <= revision)
       })
 
-    tx.guard_rule("the past never changes", past_is_fixed)
+    kept_past_is_fixed = tx.keeps_rule("the past never changes", past_is_fixed)
+    proved require kept_past_is_fixed
 
-    is_signed = record_versions.all_new_values(
-      before.record_versions,
-      version => version.stamp.by.id,
-      id => id == tx.user_id,
-    )
-      and definitions.all_new_values(
-        before.definitions,
-        version => version.stamp.by.id,
-        id => id == tx.user_id,
-      )
-    tx.guard_rule("an edit names the member who made it", is_signed)
+    is_signed = history.are_edits_by(record_versions, before.record_versions, tx.user_id)
+      and history.are_edits_by(definitions, before.definitions, tx.user_id)
+    kept_is_signed = tx.keeps_rule("an edit names the member who made it", is_signed)
+    proved require kept_is_signed
 
     by_owner = views.all_old_rows(before.views, view => view.owner.id == tx.user_id)
       and views.all_new_values(before.views, view => view.owner.id, id => id == tx.user_id)
@@ -104,21 +95,27 @@ pub State is saved_state.Stored {
         (views.get(id) else before.views.get(id))?.owner.id == tx.user_id
       })
 
-    tx.guard_rule("only its owner changes a view", by_owner)
+    kept_by_owner = tx.keeps_rule("only its owner changes a view", by_owner)
+    proved require kept_by_owner
 
     by_reader = visits.all_changes(before.visits, ((view, reader, _), was, now) => {
       not views.has(view) or (reader == tx.user_id and (was is none or now is none))
     })
 
-    tx.guard_rule("only its reader adds or drops a visit, and nobody changes one", by_reader)
+    kept_by_reader =
+      tx.keeps_rule("only its reader adds or drops a visit, and nobody changes one", by_reader)
+    proved require kept_by_reader
 
     by_admin = schemas.all_changes(before.schemas, (_, _, _) => tx.role >= admin_role)
-    tx.guard_rule("only an administrator changes the fields", by_admin)
+    kept_by_admin = tx.keeps_rule("only an administrator changes the fields", by_admin)
+    proved require kept_by_admin
 
     ids_are_kept = schemas.all_changes(before.schemas, (_, _, saved) => {
       saved is some(schema) and schema.extends(before.schema())
     })
 
-    tx.guard_rule("a field keeps its id, its kind and its choices", ids_are_kept)
+    kept_ids_are_kept =
+      tx.keeps_rule("a field keeps its id, its kind and its choices", ids_are_kept)
+    proved require kept_ids_are_kept
   }
 }
