@@ -53,6 +53,8 @@ fn sort_key(value: Value) -> (Int, Text, Str) {
 
 // Rows that tie stay in order, and those whose field is empty go last in either direction.
 fn sort_by_term(edit rows: List<Row>, term: SortTerm) {
+  claim is_permutation(rows, old rows)
+
   if term.descending { rows.reverse() }
   rows.sort_by(row => match row.values.get(term.field) {
     some(value) => (term.descending, sort_key(value))
@@ -64,6 +66,8 @@ fn sort_by_term(edit rows: List<Row>, term: SortTerm) {
 
 // Orders the rows by group, and then by each sort term. Rows that tie stay in order.
 pub fn Definition.arrange(self, edit rows: List<Row>) {
+  claim is_permutation(rows, old rows)
+
   // Each sort is stable, so the last one counts the most.
   for term in reverse @sort { sort_by_term(edit rows, term) }
   Grouping { field, by } = @grouping else return

@@ -11,9 +11,30 @@ pub data Version<T> { stamp: Stamp, value: T }
 // The key is the thing's id, and the revision that made this version of it.
 pub type History<T: Copy + Owned> = store.Table<(Text, Int), Version<T>>
 
-// Returns the version that was current at `revision`, or none if there wasn't one yet.
-pub fn version_at<T: Copy + Owned>(history: History<T>, id: Str, revision: Int) -> Version<T>? {
-  history.all().under(id).through((id, revision)).reversed().limit(1).values().first()
+// Returns the version that was current at `revision`, and the revision that made it, or none if
+// there wasn't one yet.
+pub fn version_at<T: Copy + Owned>(
+  history: History<T>,
+  id: Str,
+  revision: Int,
+) -> (Int, Version<T>)? {
+  claim if result is none {
+    every at: Int {
+      if at <= revision { history.row((id, at)) is none }
+    }
+  }
+
+  claim if result is some((made, version)) {
+    made <= revision and identical(history.row((id, made)), some(version)) and every at: Int {
+      if made < at <= revision { history.row((id, at)) is none }
+    }
+  }
+
+  for row in history.all().under(id).through((id, revision)).reversed() {
+    return (row.key().1, row.value())
+  }
+
+  none
 }
 
 // Returns the revision and the stamp of each version that came after `from`, up to and including
@@ -34,4 +55,16 @@ pub fn are_edits_by<T: Copy + Owned + Equal>(
   member: Str,
 ) -> Bool {
   history.all_new_values(before, version => version.stamp.by.id, id => id == member)
+}
+
+// Returns whether the two have the same versions of this thing, up to `revision`.
+pub spec fn agree<T: Copy + Owned>(
+  one: History<T>,
+  other: History<T>,
+  id: Text,
+  revision: Int,
+) -> Bool {
+  every at: Int {
+    if at <= revision { identical(one.row((id, at)), other.row((id, at))) }
+  }
 }

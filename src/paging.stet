@@ -6,6 +6,15 @@ pub type PageSize = Int where 1 <= it <= 200
 pub data Page<T> { items: List<T>, next: Size? }
 
 pub fn page_of<T: Copy>(all: [T], from: Size, limit: PageSize) -> Page<T> {
+  // What came before a page, and then the page, is all that comes before the next one. So a reader
+  // who follows `next` from 0 gets each item once, in order, whatever limits they ask for.
+  claim if from <= all.size {
+    identical(all[..from] + result.items, all[..(result.next else all.size)])
+  }
+
+  claim if result.next is some(next) { next == from + limit and next < all.size }
+  claim result.items.size <= limit
+
   start = min(from, all.size)
   end = min(start + limit, all.size)
   Page { items: copy all[start..end], next: if end < all.size { end } else { none } }

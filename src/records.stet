@@ -13,7 +13,7 @@ pub type Patch = Map<FieldId, Value?>
 
 // Returns none if the record hadn't been created by `revision`, or had been deleted.
 pub fn values_at(state: State, id: Str, revision: Int) -> Frozen<Values>? {
-  (try history.version_at(state.record_versions, id, revision)).value
+  (try history.version_at(state.record_versions, id, revision)).1.value
 }
 
 pub fn current(state: State, id: Str) -> Frozen<Values> {

@@ -17,6 +17,9 @@ pub fn View.is_visible_to(self, reader: Str) -> Bool { @is_shared or @owner.id =
 
 // Someone else's private view gets 404, as if it didn't exist.
 pub fn visible(state: State, reader: Str, id: Str) -> View {
+  claim succeeds
+    == (state.views.row(id) is some(view) and (view.is_shared or view.owner.id == reader))
+
   view = error.found(state.views.get(id))
   if not view.is_visible_to(reader) { fail error.not_found() }
   view
@@ -30,7 +33,8 @@ fn check_owner(state: State, member: Str, id: Str) {
 
 // The view has to have existed at `revision`.
 pub fn definition_at(state: State, id: Str, revision: Int) -> Frozen<Definition> {
-  (history.version_at(state.definitions, id, revision) else panic("a view has a definition")).value
+  (history.version_at(state.definitions, id, revision)
+    else panic("a view has a definition")).1.value
 }
 
 fn save_definition(edit state: State, id: Str, stamp: Stamp, definition: Definition) {

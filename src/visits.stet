@@ -30,6 +30,12 @@ pub fn open(edit state: State, view: Str, stamp: Stamp) -> Int {
 
 // A visit can only be used while its reader may still see the view.
 pub fn find(state: State, reading: Reading, number: Int) -> Visit {
+  claim if succeeds {
+    state.views.row(reading.view) is some(view)
+      and (view.is_shared or view.owner.id == reading.reader)
+      and state.visits.row((reading.view, reading.reader, number)) == result
+  }
+
   _ = views.visible(state, reading.reader, reading.view)
   state.visits.get((reading.view, reading.reader, number)) else {
     if not (1 <= number <= last_number(state, reading)) { fail error.not_found() }
