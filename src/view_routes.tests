@@ -57,3 +57,14 @@ test "nobody else can tell that Ann has a private view" {
     _ = bo.get("{scenes.visit(bo, own)}/changes")
   })
 }
+
+test "the deepest filter is shown as it was sent, after a restart" {
+  with_server(() => {
+    (ann, _) = set_up_team()
+    filter = `{"all":[`.repeat(15) + `{"field":"Owner","op":"is_me"}` + "]}".repeat(15)
+    view = add_view(ann, "\{\"name\":\"Deep\",\"filter\":{filter}}")
+    scenarios.kill()
+    scenarios.start([])
+    expect ann.get(view).json_at("filter") == filter
+  })
+}
