@@ -16,3 +16,21 @@ SPEC.md is a short brief. These are the readings that the program follows.
 4. Renaming a field never changes what my view matches.
 5. Nobody else sees my private views, changes any view of mine, or uses up my report by looking.
 6. Only an administrator changes the fields.
+
+## Other rules
+- Any member may read, edit and delete any record. Edits to different fields of a record don't overwrite each other.
+- A deleted record's old versions are kept, and visits from before the deletion still show it.
+- Fields and choices can be added and renamed, but not removed, reordered or given another kind.
+- Names of fields and choices ignore case. A request uses the names of the moment, and a visit shows those that it was opened with.
+- A text can't be "". Null empties a field.
+- An empty field passes no test but `is_empty`, so `not` of any other test matches it.
+- `equal` and groups tell "Tea" from "tea". Sorting ignores case in a text's first 200 bytes, and is otherwise by code point.
+- Choices sort in the order that they were defined, and people by name. Empty fields go last in either direction, and ties go in the order that the records were created.
+- A report lists arrivals, then departures, then moves. A record that left is shown as it was at the earlier visit.
+- A report compares two visits, so a record that left and came back to the same group isn't in it. Nor is one that only changed its place within a group.
+- A move is blamed on the last change to the record's group, even if it was out of the view at the time.
+- Grouping a view by another field moves every record that stays in it.
+- A visit that's no longer kept gets 410, and so does a report that starts from it.
+- A view is private until it's shared, even from administrators. While it's private, other readers' visits get 404, and deleting it deletes them.
+- An administrator can't change their own access. Accounts are disabled, and never renamed or removed. A disabled member's shared views stay, and records can still name them.
+- An administrator chooses a new member's first password, and so can log in as them until they change it.
