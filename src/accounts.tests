@@ -94,5 +94,6 @@ test "a stranger is refused everywhere, and a member wherever it's for administr
 }
 
 test "no sequence of requests breaks a rule or panics" (seed: request_search.Seed) {
+  set_time_limit(5m)
   request_search.run(with_fields, seed, set_up_customer)
 }

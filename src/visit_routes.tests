@@ -174,3 +174,17 @@ test "whatever fails, retrying an edit and a visit reports the edit once" {
     expect ann.get("{visit(ann, view)}/changes").int_at("changes.size") == 0
   })
 }
+
+// This is short enough to be tried in many more orders than the race above.
+test "an edit that races with a visit is in just one report" {
+  with_server(() => {
+    (ann, bo) = set_up_team()
+    view = add_view(ann, `{"name":"Everything"}`)
+    _ = simulate(only: [], () => tasks.map_index(2, i => {
+      if i == 0 { visit(ann, view) } else { add_record(bo, "\{}") }
+    }))
+
+    reports = ["{view}/visits/1", visit(ann, view)].map(path => ann.get("{path}/changes"))
+    expect reports.sum(report => report.int_at("arrived")) == 1
+  })
+}
