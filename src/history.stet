@@ -57,6 +57,20 @@ pub fn are_edits_by<T: Copy + Owned + Equal>(
   history.all_new_values(before, version => version.stamp.by.id, id => id == member)
 }
 
+// Returns whether each version that was added since `before` is stamped with this moment and day.
+pub fn are_edits_at<T: Copy + Owned + Equal>(
+  history: History<T>,
+  before: History<T>,
+  now: Moment,
+  today: time.Date,
+) -> Bool {
+  history.all_new_values(
+    before,
+    version => (version.stamp.at, version.stamp.day),
+    ((at, day)) => at == now and day == today,
+  )
+}
+
 // Returns whether the two have the same versions of this thing, up to `revision`.
 pub spec fn agree<T: Copy + Owned>(
   one: History<T>,

@@ -4,6 +4,7 @@
 // a row under it, so the list can be read as it stood at any revision.
 import server/saved_state { Tx }
 import server/store
+import ./calendar
 import ./definitions { Definition }
 import ./fields { Schema }
 import ./history { History }
@@ -89,6 +90,12 @@ pub State is saved_state.Stored {
     kept_is_signed = tx.keeps_rule("an edit names the member who made it", is_signed)
     proved require kept_is_signed
 
+    today = calendar.day_of(tx.now)
+    is_dated = history.are_edits_at(record_versions, before.record_versions, tx.now, today)
+      and history.are_edits_at(definitions, before.definitions, tx.now, today)
+    kept_is_dated = tx.keeps_rule("an edit is dated when it's made", is_dated)
+    proved require kept_is_dated
+
     by_owner = views.all_old_rows(before.views, view => view.owner.id == tx.user_id)
       and views.all_new_values(before.views, view => view.owner.id, id => id == tx.user_id)
       and definitions.all_changes(before.definitions, ((id, _), _, _) => {
@@ -105,6 +112,16 @@ pub State is saved_state.Stored {
     kept_by_reader =
       tx.keeps_rule("only its reader adds or drops a visit, and nobody changes one", by_reader)
     proved require kept_by_reader
+
+    // A visit at a later revision would change under its reader, and one at an earlier revision or
+    // on another day would hide news.
+    is_of_now = visits.all_changes(before.visits, (_, _, saved) => {
+      visit = saved else return true
+      visit.point.revision == revision and visit.opened_at == tx.now and visit.point.day == today
+    })
+
+    kept_is_of_now = tx.keeps_rule("a new visit is of the list as it stands now", is_of_now)
+    proved require kept_is_of_now
 
     by_admin = schemas.all_changes(before.schemas, (_, _, _) => tx.role >= admin_role)
     kept_by_admin = tx.keeps_rule("only an administrator changes the fields", by_admin)

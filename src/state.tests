@@ -2,9 +2,12 @@
 // would notice if a rule were weakened.
 
 import error
+import settings
+import zone { Zone }
 import ./fields { Field }
+import ./membership { Point }
 import ./records
-import ./samples { person, stamp }
+import ./samples { date, person, stamp }
 
 fn sample() -> State {
   var state = State {}, schema = Schema {}
@@ -22,9 +25,12 @@ fn sample() -> State {
 fn broken_by(user: Str, make_edit: fn(edit State) fails error.Error) -> Text? {
   before = sample()
   role = if user == "root" { admin_role } else { 0 }
-  var after = copy before, tx = saved_state.fake_tx(user, Moment.epoch(), role)
+  var after = copy before, tx = saved_state.fake_tx(user, stamp(user).at, role)
   make_edit(edit after)
-  saved_state.run_rules(before, after, edit tx)
+  with settings.Given = settings.give(Zone.new_utc()) {
+    saved_state.run_rules(before, after, edit tx)
+  }
+
   tx.broken_rule.map(rule => "{rule.text()}")
 }
 
@@ -65,6 +71,17 @@ test "an edit names the member who made it" {
     == "an edit names the member who made it"
 }
 
+test "an edit is dated when it's made" {
+  wrong = each(
+    history.Stamp { ..stamp("ann"), at: stamp("ann").at + 1s },
+    history.Stamp { ..stamp("ann"), day: date("2027-03-02") },
+  )
+  rule = "an edit is dated when it's made"
+  expect broken_by("ann", state => records.delete(edit state, "r1", wrong)) == rule
+  draft = views.Draft { name: "New", is_shared: false, definition: Definition {} }
+  expect broken_by("ann", state => views.create(edit state, "v2", wrong, draft)) == rule
+}
+
 test "only its owner changes a view" {
   rule = "only its owner changes a view"
   for_bo = View { owner: person("bo"), name: "All", is_shared: true }
@@ -87,6 +104,19 @@ test "only its reader adds or drops a visit, and nobody changes one" {
   expect broken_by("bo", state => {
     _ = state.visits.update(("v1", "bo", 1), visit => { visit.point.revision = 0 })
   }) == rule
+}
+
+test "a new visit is of the list as it stands now" {
+  now = Visit { point: Point { revision: 3, day: date("2027-03-01") }, opened_at: stamp("bo").at }
+  expect broken_by("bo", state => state.visits.insert(("v1", "bo", 2), now)) is none
+  wrong = each(
+    Visit { ..now, point: Point { ..now.point, revision: 2 } },
+    Visit { ..now, point: Point { ..now.point, revision: 4 } },
+    Visit { ..now, point: Point { ..now.point, day: date("2027-03-02") } },
+    Visit { ..now, opened_at: now.opened_at + 1s },
+  )
+  expect broken_by("bo", state => state.visits.insert(("v1", "bo", 2), wrong))
+    == "a new visit is of the list as it stands now"
 }
 
 test "a view's visits and definitions are deleted with it" {
