@@ -82,3 +82,15 @@ pub spec fn agree<T: Copy + Owned>(
     if at <= revision { identical(one.row((id, at)), other.row((id, at))) }
   }
 }
+
+// Returns whether no version is from after `revision`.
+pub spec fn ends_by<T: Copy + Owned>(history: History<T>, revision: Int) -> Bool {
+  every id: Text {
+    every at: Int { at <= revision or history.row((id, at)) is none }
+  }
+}
+
+// Returns whether this thing had been made by `revision`.
+pub spec fn exists_at<T: Copy + Owned>(history: History<T>, id: Text, revision: Int) -> Bool {
+  any at: Int { at <= revision and history.row((id, at)) is not none }
+}

@@ -8,6 +8,7 @@ import ./calendar
 import ./definitions { Definition }
 import ./fields { Schema }
 import ./history { History }
+import ./invariants
 import ./values { Values }
 import ./views { View }
 import ./visits { Visit }
@@ -134,5 +135,11 @@ pub State is saved_state.Stored {
     kept_ids_are_kept =
       tx.keeps_rule("a field keeps its id, its kind and its choices", ids_are_kept)
     proved require kept_ids_are_kept
+
+    // Only the tests that break a rule on purpose skip this, since package.stet lets no route do
+    // so.
+    if not tx.skips_proof {
+      proved require if invariants.is_valid(before) { invariants.is_valid(after) }
+    }
   }
 }

@@ -13,8 +13,15 @@ pub data Visit { point: Point, opened_at: Moment }
 
 // Visits are numbered from 1, so this is 0 for a reader who has never opened the view.
 fn last_number(state: State, reading: Reading) -> Int {
-  latest = state.visits.all().under((reading.view, reading.reader)).reversed().limit(1).keys()
-  if latest.first() is some((_, _, number)) { number } else { 0 }
+  claim every number: Int {
+    number <= result or state.visits.row((reading.view, reading.reader, number)) is none
+  }
+
+  for row in state.visits.all().under((reading.view, reading.reader)).reversed() {
+    return row.key().2
+  }
+
+  0
 }
 
 // Returns the new visit's number.

@@ -1,0 +1,75 @@
+// What's true of every state that the server can reach. A new store starts out this way, and
+// `State.rules` proves that each change keeps it so. None of this is tested as the server runs.
+import ./history
+import ./state { State }
+
+// A scan of the ids reaches every record.
+pub spec fn every_record_has_an_id(state: State) -> Bool {
+  every id: Text {
+    every at: Int {
+      state.record_versions.row((id, at)) is none or state.record_ids.row(id) is not none
+    }
+  }
+}
+
+// A revision that edits a record doesn't also edit a view, so the two can be blamed separately.
+pub spec fn edits_are_apart(state: State) -> Bool {
+  every record: Text {
+    every view: Text {
+      every at: Int {
+        state.record_versions.row((record, at)) is none or state.definitions.row((view, at)) is none
+      }
+    }
+  }
+}
+
+pub spec fn views_are_defined(state: State) -> Bool {
+  every view: Text {
+    state.views.row(view) is none or history.exists_at(state.definitions, view, state.revision)
+  }
+}
+
+// A visit's revision isn't still to come, nor from before its view was made. No visit outlasts its
+// view.
+pub spec fn visits_are_of_the_past(state: State) -> Bool {
+  every view: Text {
+    every reader: Text {
+      every number: Int {
+        if state.visits.row((view, reader, number)) is some(visit) {
+          visit.point.revision <= state.revision
+            and history.exists_at(state.definitions, view, visit.point.revision)
+            and state.views.row(view) is not none
+        }
+      }
+    }
+  }
+}
+
+// A reader's later visit is never of an earlier revision.
+pub spec fn visits_are_in_order(state: State) -> Bool {
+  every view: Text {
+    every reader: Text {
+      every first: Int {
+        every second: Int {
+          if first < second
+              and state.visits.row((view, reader, first)) is some(earlier)
+              and state.visits.row((view, reader, second)) is some(later) {
+            earlier.point.revision <= later.point.revision
+          }
+        }
+      }
+    }
+  }
+}
+
+pub spec fn is_valid(state: State) -> Bool {
+  history.ends_by(state.record_versions, state.revision)
+    and history.ends_by(state.definitions, state.revision)
+    and every_record_has_an_id(state)
+    and edits_are_apart(state)
+    and views_are_defined(state)
+    and visits_are_of_the_past(state)
+    and visits_are_in_order(state)
+}
+
+pub proof fn new_state_is_valid() { claim is_valid(State {}) }
