@@ -11,6 +11,35 @@ pub data Version<T> { stamp: Stamp, value: T }
 // The key is the thing's id, and the revision that made this version of it.
 pub type History<T: Copy + Owned> = store.Table<(Text, Int), Version<T>>
 
+// The version that's current at `revision`, found by counting down.
+pub spec fn latest<T: Copy + Owned>(history: History<T>, id: Text, revision: Int) -> Version<T>? {
+  decreases revision - Int.min_value()
+
+  if revision < Int.min_value() or revision > Int.max_value() { return none }
+  if history.row((id, revision)) is some(version) { return version }
+  if revision == Int.min_value() { none } else { latest(history, id, revision - 1) }
+}
+
+// No version was made after `from`, up to and including `to`.
+pub spec fn is_quiet<T: Copy + Owned>(history: History<T>, id: Text, from: Int, to: Int) -> Bool {
+  every at: Int {
+    if from < at <= to { history.row((id, at)) is none }
+  }
+}
+
+pub proof fn quiet_keeps_latest<T: Copy + Owned>(
+  history: History<T>,
+  id: Text,
+  from: Int,
+  to: Int,
+) {
+  require Int.min_value() <= from <= to <= Int.max_value(), is_quiet(history, id, from, to)
+  claim identical(latest(history, id, from), latest(history, id, to))
+  decreases to - from
+
+  if from < to { quiet_keeps_latest(history, id, from, to - 1) }
+}
+
 // Returns the version that was current at `revision`, and the revision that made it, or none if
 // there wasn't one yet.
 pub fn version_at<T: Copy + Owned>(
@@ -30,10 +59,18 @@ pub fn version_at<T: Copy + Owned>(
     }
   }
 
+  claim match result {
+    some((_, version)) => identical(latest(history, id, revision), some(version))
+    none => latest(history, id, revision) is none
+  }
+
   for row in history.all().under(id).through((id, revision)).reversed() {
+    prove row.key().1 <= revision
+    proof quiet_keeps_latest(history, id, row.key().1, revision)
     return (row.key().1, row.value())
   }
 
+  proof quiet_keeps_latest(history, id, Int.min_value(), revision)
   none
 }
 

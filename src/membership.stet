@@ -6,8 +6,11 @@ import time { Date }
 import ./definitions { Definition, Group, Row }
 import ./filters { Context }
 import ./history
+import ./invariants
 import ./records
+import ./reports { lists }
 import ./state { State }
+import ./values { Values }
 import ./views
 
 // The list after some edit, on some day.
@@ -15,6 +18,20 @@ pub data Point { revision: Int, day: Date }
 
 // A view as one member sees it. Both fields are ids.
 pub data Reading { view: Str, reader: Str }
+
+// The record's values at a point, or none if it hadn't been created or had been deleted.
+pub spec fn values_then(state: State, point: Point, id: Text) -> Frozen<Values>? {
+  (try history.latest(state.record_versions, id, point.revision)).value
+}
+
+// The row that this reader should have for the record, or none if it doesn't match.
+pub spec fn row_then(state: State, reading: Reading, point: Point, id: Text) -> Row? {
+  definition = (try history.latest(state.definitions, reading.view, point.revision)).value
+  values = try values_then(state, point, id)
+  context = Context { reader: reading.reader, today: point.day }
+  if not definition.filter.matches(values, context) { return none }
+  Row { id, values, group: definition.group_of(values, point.day) }
+}
 
 fn row_in(state: State, definition: Definition, reader: Str, point: Point, id: Str) -> Row? {
   values = try records.values_at(state, id, point.revision)
@@ -25,6 +42,14 @@ fn row_in(state: State, definition: Definition, reader: Str, point: Point, id: S
 // Returns the rows in the order that their records were created.
 pub fn Reading.rows_at(self, state: State, point: Point) -> List<Row> {
   claim result.all_distinct(row => row.id)
+
+  // A record is listed exactly when it matches, with the values and the group that it had then.
+  claim every row in result { identical(row_then(state, self, point, row.id), some(row)) }
+  claim if invariants.every_record_has_an_id(state) {
+    every id: Text {
+      lists(result, id) == (row_then(state, self, point, id) is not none)
+    }
+  }
 
   definition = views.definition_at(state, @view, point.revision)
   state.record_ids.all().keys().filter_map(id => row_in(state, definition, @reader, point, id))
