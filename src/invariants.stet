@@ -73,3 +73,45 @@ pub spec fn is_valid(state: State) -> Bool {
 }
 
 pub proof fn new_state_is_valid() { claim is_valid(State {}) }
+
+// The two have the same versions of the records, the fields and this view, up to `revision`.
+pub spec fn share_past(one: State, other: State, view: Text, revision: Int) -> Bool {
+  history.agree(one.definitions, other.definitions, view, revision)
+    and (every id: Text {
+      history.agree(one.record_versions, other.record_versions, id, revision)
+    })
+    and every at: Int {
+      if at <= revision { identical(one.schemas.row(at), other.schemas.row(at)) }
+    }
+}
+
+// The number of a visit to this view is never given to another visit.
+spec fn keeps_visit_numbers(later: State, earlier: State, view: Text) -> Bool {
+  every reader: Text {
+    every used: Int {
+      if earlier.visits.row((view, reader, used)) is not none {
+        (any number: Int {
+          number >= used and later.visits.row((view, reader, number)) is not none
+        })
+          and every number: Int {
+            if number <= used and later.visits.row((view, reader, number)) is some(visit) {
+              earlier.visits.row((view, reader, number)) == visit
+            }
+          }
+      }
+    }
+  }
+}
+
+// How a state relates to an earlier one, until the view is deleted. `State.rules` proves it of each
+// change, and the lemma below extends that to any number of them.
+pub spec fn follows(later: State, earlier: State, view: Text) -> Bool {
+  earlier.revision <= later.revision
+    and share_past(earlier, later, view, earlier.revision)
+    and keeps_visit_numbers(later, earlier, view)
+}
+
+pub proof fn follows_is_transitive(first: State, second: State, third: State, view: Text) {
+  require follows(second, first, view), follows(third, second, view)
+  claim follows(third, first, view)
+}

@@ -15,6 +15,7 @@ import ./calendar
 import ./field_routes
 import ./record_routes
 import ./report_routes
+import ./stability
 import ./view_routes
 import ./visit_routes
 import ./state { admin_role, database }

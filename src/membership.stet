@@ -42,6 +42,7 @@ fn row_in(state: State, definition: Definition, reader: Str, point: Point, id: S
 // Returns the rows in the order that their records were created.
 pub fn Reading.rows_at(self, state: State, point: Point) -> List<Row> {
   claim result.all_distinct(row => row.id)
+  claim result.strictly_sorted((first, second) => first.id < second.id)
 
   // A record is listed exactly when it matches, with the values and the group that it had then.
   claim every row in result { identical(row_then(state, self, point, row.id), some(row)) }
@@ -72,25 +73,4 @@ pub fn Reading.has(self, state: State, point: Point, id: Str) -> Bool {
 pub fn Reading.group_at(self, state: State, point: Point, id: Str) -> Group? {
   values = try records.values_at(state, id, point.revision)
   views.definition_at(state, @view, point.revision).group_of(values, point.day)
-}
-
-// A record's row at a point depends on nothing but the versions of the record and of the view up to
-// that point. So no later edit changes it, and nor does any change to the fields' names. This is
-// only here to be proved.
-pub fn only_the_past_matters(
-  one: State,
-  other: State,
-  reading: Reading,
-  point: Point,
-  id: Text,
-) -> ProofOnly<Bool> {
-  claim if history.agree(one.record_versions, other.record_versions, id, point.revision)
-      and history.agree(one.definitions, other.definitions, reading.view, point.revision) {
-    result
-  }
-
-  Reading { view, reader } = reading
-  first = row_in(one, views.definition_at(one, view, point.revision), reader, point, id)
-  second = row_in(other, views.definition_at(other, view, point.revision), reader, point, id)
-  proof_only(identical(first, second))
 }

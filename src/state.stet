@@ -44,8 +44,27 @@ pub fn State.next_revision(edit self) -> Int {
   @revision
 }
 
+// Returns the last schema that was saved by `revision`, and the revision that saved it.
+fn State.saved_schema_at(self, revision: Int) -> (Int, Schema)? {
+  claim if result is none {
+    every at: Int {
+      if at <= revision { @schemas.row(at) is none }
+    }
+  }
+
+  claim if result is some((made, schema)) {
+    made <= revision and identical(@schemas.row(made), some(schema)) and every at: Int {
+      if made < at <= revision { @schemas.row(at) is none }
+    }
+  }
+
+  for row in @schemas.all().through(revision).reversed() { return (row.key(), row.value()) }
+  none
+}
+
 pub fn State.schema_at(self, revision: Int) -> Schema {
-  @schemas.all().through(revision).reversed().limit(1).values().first() else Schema {}
+  (_, schema) = @saved_schema_at(revision) else return Schema {}
+  schema
 }
 
 pub fn State.schema(self) -> Schema { @schema_at(@revision) }
@@ -140,6 +159,11 @@ pub State is saved_state.Stored {
     // so.
     if not tx.skips_proof {
       proved require if invariants.is_valid(before) { invariants.is_valid(after) }
+      proved require every view: Text {
+        if invariants.is_valid(before) and views.row(view) is not none {
+          invariants.follows(after, before, view)
+        }
+      }
     }
   }
 }

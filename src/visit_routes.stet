@@ -4,10 +4,12 @@ import time { Date }
 import server/http { Created, Reply, Request, Response, SignedIn }
 import server/verbs { Verbs }
 import ./accounts
+import ./definitions { Row }
+import ./fields { Schema }
 import ./membership { Reading }
 import ./paging { PageSize }
 import ./row_json { ShownRow }
-import ./state { database }
+import ./state { State, database }
 import ./visits { Visit }
 
 // A scan of a long list takes more CPU time than a busy server would otherwise give it.
@@ -39,9 +41,9 @@ fn list(caller: SignedIn<Text>, id: Str) -> VisitsResponse {
   VisitsResponse { visits: kept.map(((number, visit)) => show_visit(number, visit)) }
 }
 
-data WantedPage is http.Query { from: Size = 0, limit: PageSize = 50 }
+pub data WantedPage is http.Query { from: Size = 0, limit: PageSize = 50 }
 
-data RecordsResponse { total: Int, records: List<ShownRow>, next: Int? }
+pub data RecordsResponse { total: Int, records: List<ShownRow>, next: Int? }
 RecordsResponse is Json { writes_null = true }
 
 fn page(
@@ -51,16 +53,38 @@ fn page(
   number: Int,
   wanted: WantedPage,
 ) -> RecordsResponse {
-  database.read(request, state => {
-    reading = Reading { view: id, reader: caller.id }
-    point = visits.find(state, reading, number).point
-    rows = reading.arranged_at(state, point)
-    found = paging.page_of(rows, wanted.from, wanted.limit)
-    schema = state.schema_at(point.revision)
-    RecordsResponse {
-      total: rows.size,
-      records: found.items.map(row => row_json.show_row(schema, row)),
-      next: found.next,
-    }
-  })
+  reading = Reading { view: id, reader: caller.id }
+  database.read(request, state => page_reply(state, reading, number, wanted))
+}
+
+pub fn page_reply(
+  state: State,
+  reading: Reading,
+  number: Int,
+  wanted: WantedPage,
+) -> RecordsResponse {
+  // A page has the next `limit` of the visit's rows, and `next` is where the rest begin.
+  claim if succeeds {
+    state.visits.row((reading.view, reading.reader, number)) is some(visit)
+      and paging.is_page(
+        result.records.map(record => record.id),
+        result.next,
+        reading.arranged_at(state, visit.point).map(row => row.id),
+        wanted.from,
+        wanted.limit,
+      )
+      and result.total == reading.arranged_at(state, visit.point).size
+  }
+
+  point = visits.find(state, reading, number).point
+  show_page(state.schema_at(point.revision), reading.arranged_at(state, point), wanted)
+}
+
+fn show_page(schema: Schema, rows: [Row], wanted: WantedPage) -> RecordsResponse {
+  found = paging.page_of(rows, wanted.from, wanted.limit)
+  RecordsResponse {
+    total: rows.size,
+    records: found.items.map(row => row_json.show_row(schema, row)),
+    next: found.next,
+  }
 }

@@ -1,0 +1,79 @@
+// Proves that a visit never changes under its reader. Nothing calls this code.
+import ./history
+import ./invariants { follows, is_valid, share_past }
+import ./membership { Point, Reading, row_then }
+import ./state { State }
+import ./visit_routes { WantedPage, page_reply }
+
+proof fn same_latest<T: Copy + Owned>(
+  one: history.History<T>,
+  other: history.History<T>,
+  id: Text,
+  revision: Int,
+) {
+  require history.agree(one, other, id, revision)
+  claim identical(history.latest(one, id, revision), history.latest(other, id, revision))
+  decreases revision - Int.min_value()
+
+  if revision > Int.min_value() { same_latest(one, other, id, revision - 1) }
+}
+
+proof fn same_row(one: State, other: State, reading: Reading, point: Point, id: Text) {
+  require share_past(one, other, reading.view, point.revision)
+  claim identical(row_then(one, reading, point, id), row_then(other, reading, point, id))
+
+  same_latest(one.definitions, other.definitions, reading.view, point.revision)
+  same_latest(one.record_versions, other.record_versions, id, point.revision)
+}
+
+proof fn same_rows(one: State, other: State, reading: Reading, point: Point) {
+  require invariants.every_record_has_an_id(one), invariants.every_record_has_an_id(other)
+  require share_past(one, other, reading.view, point.revision)
+  claim if reading.rows_at(one, point) returns first
+      and reading.rows_at(other, point) returns second {
+    identical(first, second)
+  } by {
+    prove every id: Text {
+      identical(row_then(one, reading, point, id), row_then(other, reading, point, id))
+    } by {
+      same_row(one, other, reading, point, id)
+    }
+
+    same_members_sorted(
+      reading.rows_at(one, point),
+      reading.rows_at(other, point),
+      (a, b) => a.id < b.id,
+    )
+  }
+}
+
+// The reader may still see the view, and the visit is still one of those that are kept.
+spec fn is_kept(state: State, reading: Reading, number: Int) -> Bool {
+  state.views.row(reading.view) is some(view)
+    and (view.is_shared or view.owner.id == reading.reader)
+    and state.visits.row((reading.view, reading.reader, number)) is not none
+}
+
+// Once a page has been served, it's served again just as it was, for as long as its visit is kept.
+// That covers its records, their order, their values, the fields' names and the total.
+pub fn page_never_changes(
+  earlier: State,
+  later: State,
+  reading: Reading,
+  number: Int,
+  wanted: WantedPage,
+) -> ProofOnly<Bool> fails nothing {
+  proved require is_valid(earlier), is_valid(later), follows(later, earlier, reading.view)
+  claim result
+
+  first = page_reply(earlier, reading, number, wanted) catch _ { return proof_only(true) }
+  second = page_reply(later, reading, number, wanted) catch _ {
+    return proof_only(not is_kept(later, reading, number))
+  }
+
+  proof if earlier.visits.row((reading.view, reading.reader, number)) is some(visit) {
+    same_rows(earlier, later, reading, visit.point)
+  }
+
+  proof_only(identical(first, second))
+}
