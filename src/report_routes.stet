@@ -11,7 +11,7 @@ import ./membership { Reading }
 import ./paging { PageSize }
 import ./reports { Change }
 import ./row_json { ShownGroup, ShownRow }
-import ./state { database }
+import ./state { State, database }
 import ./visit_routes { scans_the_list }
 import ./visits
 
@@ -20,16 +20,16 @@ pub fn add_routes(edit router: http.Router<Text>) {
 }
 
 // `since` is the number of an earlier visit, or 0 to start from nothing.
-data WantedReport is http.Query { since: Size?, from: Size = 0, limit: PageSize = 50 }
+pub data WantedReport is http.Query { since: Size?, from: Size = 0, limit: PageSize = 50 }
 
-data ShownChange is Json {
+pub data ShownChange is Json {
   change: Text,
   record: ShownRow,
   from_group: ShownGroup?,
   cause: ShownCause,
 }
 
-data ReportResponse {
+pub data ReportResponse {
   since: Int,
   previous_total: Int,
   arrived: Int,
@@ -59,36 +59,63 @@ fn report(
   number: Int,
   wanted: WantedReport,
 ) -> ReportResponse {
-  database.read(request, state => {
-    reading = Reading { view: id, reader: caller.id }
-    now = visits.find(state, reading, number).point
-    since = wanted.since else (number - 1)
-    if since >= number {
-      fail error.with_field(error.bad_request("must be an earlier visit"), "since")
-    }
+  reading = Reading { view: id, reader: caller.id }
+  database.read(request, state => report_reply(state, reading, number, wanted))
+}
 
-    previous = if since == 0 { none } else { some(visits.find(state, reading, since).point) }
+pub fn report_reply(
+  state: State,
+  reading: Reading,
+  number: Int,
+  wanted: WantedReport,
+) -> ReportResponse {
+  claim if succeeds {
+    result.previous_total + result.arrived - result.left == result.total
+  }
 
-    before = if previous is some(point) { reading.rows_at(state, point) } else { List<Row>() }
-    after = reading.rows_at(state, now)
-    changes = reports.compare(before, after)
-    page = paging.page_of(changes, wanted.from, wanted.limit)
-    schema = state.schema_at(now.revision)
-    shown = page.items.map(change => {
-      from = previous else return show_change(schema, change, :first_visit)
-      step = causes.cause_of(state, reading, change, from, now)
-      show_change(schema, change, cause_json.show_cause(state, schema, change.row.id, step))
-    })
+  // Those totals are of the two visits that were asked for.
+  claim if succeeds {
+    result.since == (wanted.since else (number - 1))
+      and has_total(state, reading, number, result.total)
+      and if result.since == 0 {
+        result.previous_total == 0
+      } else {
+        has_total(state, reading, result.since, result.previous_total)
+      }
+  }
 
-    ReportResponse {
-      since,
-      previous_total: before.size,
-      arrived: changes.count(change => change.kind is :arrived),
-      left: changes.count(change => change.kind is :left),
-      moved: changes.count(change => change.kind is :moved(_)),
-      total: after.size,
-      changes: shown,
-      next: page.next,
-    }
+  now = visits.find(state, reading, number).point
+  since = wanted.since else (number - 1)
+  if since >= number {
+    fail error.with_field(error.bad_request("must be an earlier visit"), "since")
+  }
+
+  previous = if since == 0 { none } else { some(visits.find(state, reading, since).point) }
+
+  before = if previous is some(point) { reading.rows_at(state, point) } else { List<Row>() }
+  after = reading.rows_at(state, now)
+  changes = reports.compare(before, after)
+  page = paging.page_of(changes, wanted.from, wanted.limit)
+  schema = state.schema_at(now.revision)
+  shown = page.items.map(change => {
+    from = previous else return show_change(schema, change, :first_visit)
+    step = causes.cause_of(state, reading, change, from, now)
+    show_change(schema, change, cause_json.show_cause(state, schema, change.row.id, step))
   })
+
+  ReportResponse {
+    since,
+    previous_total: before.size,
+    arrived: changes.count(change => change.kind is :arrived),
+    left: changes.count(change => change.kind is :left),
+    moved: changes.count(change => change.kind is :moved(_)),
+    total: after.size,
+    changes: shown,
+    next: page.next,
+  }
+}
+
+spec fn has_total(state: State, reading: Reading, number: Int, total: Int) -> Bool {
+  state.visits.row((reading.view, reading.reader, number)) is some(visit)
+    and reading.rows_at(state, visit.point).size == total
 }
