@@ -1,11 +1,12 @@
 // The cause of a change, as clients read it.
 import json { Json, Tree }
 import time { Date }
-import ./causes { Step }
+
 import ./fields { Field, Schema }
 import ./history { Stamp }
 import ./records
 import ./state { State }
+import ./timeline { Step }
 import ./value_json
 import ./values { Value, Values }
 

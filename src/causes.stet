@@ -1,54 +1,32 @@
-// Finding the edit or the date that's responsible for a change in a report.
-//
-// The time between two visits is cut into steps, in each of which just one thing happens. A change
-// is blamed on the last step that made a difference to it.
-import time { Date }
-import ./history { Stamp }
-import ./membership { Point, Reading }
+// Finding the edit or the date that's responsible for a change in a report. It's the last step of
+// the timeline that made a difference to it.
+import ./history
+import ./invariants
+import ./membership { Point, Reading, group_then, row_then }
 import ./reports { Change }
 import ./state { State }
-
-pub type Event = record_edit(Stamp) | view_edit(Stamp) | new_day
-
-pub data Step { event: Event, before: Point, after: Point }
-
-// Adds a step for each midnight. They run backward if the clock or the time zone was set back.
-fn pass_days(edit steps: List<Step>, from: Point, last_day: Date) {
-  var before = from
-  while before.day != last_day {
-    day = before.day.plus_days(if before.day < last_day { 1 } else { -1 })
-      else panic("a day between two dates is a date")
-    after = Point { ..before, day }
-    steps.push(Step { event: :new_day, before, after })
-    before = after
-  }
-}
-
-fn edit_step(event: Event, revision: Int, day: Date) -> Step {
-  Step { event, before: Point { revision: revision - 1, day }, after: Point { revision, day } }
-}
-
-// Returns all that could affect this record's place in the view, in the order that it happened.
-fn steps_between(state: State, view: Str, record: Str, from: Point, to: Point) -> List<Step> {
-  record_edits = history.stamps_between(state.record_versions, record, from.revision, to.revision)
-  view_edits = history.stamps_between(state.definitions, view, from.revision, to.revision)
-  edits = record_edits.map(((at, stamp)) => edit_step(:record_edit(stamp), at, stamp.day))
-    + view_edits.map(((at, stamp)) => edit_step(:view_edit(stamp), at, stamp.day))
-
-  var steps = List<Step>(), reached = from
-  for step in edits.sorted_by(step => step.after.revision) {
-    pass_days(edit steps, reached, step.before.day)
-    steps.push(step)
-    reached = step.after
-  }
-
-  pass_days(edit steps, reached, to.day)
-  steps
-}
+import ./timeline { Step, is_real, is_timeline, nothing_happens, steps_between }
 
 // An arrival or a departure is about whether the record matches, so a later change of group doesn't
 // take the blame for it. A move is about the record's group, even while it doesn't match.
+pub spec fn differs(
+  state: State,
+  reading: Reading,
+  change: Change,
+  one: Point,
+  other: Point,
+) -> Bool {
+  id = change.row.id
+  if change.kind is :moved(_) {
+    group_then(state, reading, one, id) != group_then(state, reading, other, id)
+  } else {
+    (row_then(state, reading, one, id) is none) != (row_then(state, reading, other, id) is none)
+  }
+}
+
 fn makes_difference(state: State, reading: Reading, change: Change, step: Step) -> Bool {
+  claim result == differs(state, reading, change, step.before, step.after)
+
   id = change.row.id
   match change.kind {
     :arrived | :left => reading.has(state, step.before, id) != reading.has(state, step.after, id)
@@ -56,9 +34,94 @@ fn makes_difference(state: State, reading: Reading, change: Change, step: Step) 
   }
 }
 
-// `change` has to be from the report between these two points.
-pub fn cause_of(state: State, reading: Reading, change: Change, from: Point, to: Point) -> Step {
+// Returns none only if the state isn't valid.
+pub fn cause_of(state: State, reading: Reading, change: Change, from: Point, to: Point) -> Step? {
+  proved require if invariants.is_valid(state) {
+    from.revision <= to.revision and differs(state, reading, change, from, to)
+  }
+
+  // Every change has a cause. It really happened between the two visits, and it left the record as
+  // the later one finds it, which it wasn't just before.
+  claim if invariants.is_valid(state) {
+    result is some(cause)
+      and is_real(state, reading.view, change.row.id, cause)
+      and from.revision <= cause.before.revision
+      and cause.after.revision <= to.revision
+      and differs(state, reading, change, cause.before, to)
+      and not differs(state, reading, change, cause.after, to)
+  }
+
+  // It's the last step that made a difference.
+  spec all = steps_between(state, reading.view, change.row.id, from, to)
+  claim if invariants.is_valid(state) and result is some(cause) {
+    is_timeline(state, reading.view, change.row.id, from, to, all) and any i, step in all {
+      step == cause and every j in (i + 1)..all.size {
+        not differs(state, reading, change, all[j].before, all[j].after)
+      }
+    }
+  }
+
   steps = steps_between(state, reading.view, change.row.id, from, to)
-  steps.last_where(step => makes_difference(state, reading, change, step))
-    else panic("nothing changes without a step that changes it")
+  found = steps.find_last_where(step => makes_difference(state, reading, change, step))
+  proof if invariants.is_valid(state) {
+    if found is some(at) {
+      stays_the_same(state, reading, change, from, to, steps, at + 1)
+      is_between(state, reading.view, change.row.id, from, to, steps, at)
+    } else {
+      stays_the_same(state, reading, change, from, to, steps, 0)
+    }
+  }
+
+  steps[try found]
+}
+
+// If none of the steps after the first `count` makes a difference, then they make none together.
+proof fn stays_the_same(
+  state: State,
+  reading: Reading,
+  change: Change,
+  from: Point,
+  to: Point,
+  steps: [Step],
+  count: Int,
+) {
+  require is_timeline(state, reading.view, change.row.id, from, to, steps), 0 <= count <= steps.size
+  require every j in count..steps.size {
+    not differs(state, reading, change, steps[j].before, steps[j].after)
+  }
+
+  claim not differs(state, reading, change, timeline.reached(from, steps, count), to)
+  decreases steps.size - count
+
+  start = timeline.reached(from, steps, count)
+  if count == steps.size {
+    nothing_differs(state, reading, change, start, to)
+  } else {
+    nothing_differs(state, reading, change, start, steps[count].before)
+    stays_the_same(state, reading, change, from, to, steps, count + 1)
+  }
+}
+
+proof fn nothing_differs(state: State, reading: Reading, change: Change, from: Point, to: Point) {
+  require nothing_happens(state, reading.view, change.row.id, from, to)
+  claim not differs(state, reading, change, from, to)
+
+  history.quiet_keeps_latest(state.record_versions, change.row.id, from.revision, to.revision)
+  history.quiet_keeps_latest(state.definitions, reading.view, from.revision, to.revision)
+}
+
+proof fn is_between(
+  state: State,
+  view: Text,
+  record: Text,
+  from: Point,
+  to: Point,
+  steps: [Step],
+  at: Int,
+) {
+  require is_timeline(state, view, record, from, to, steps), 0 <= at < steps.size
+  claim from.revision <= steps[at].before.revision and steps[at].after.revision <= to.revision
+
+  prove every i in 0..steps.size { from.revision <= steps[i].before.revision }
+  prove every i in 0..steps.size { steps[steps.size - 1 - i].after.revision <= to.revision }
 }

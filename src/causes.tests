@@ -36,6 +36,6 @@ test "a change still has a cause if the clock was set back, or far ahead" {
   reading = Reading { view: "v", reader: "ann" }
   [change] = reports.compare(reading.rows_at(state, from), reading.rows_at(state, to))
     else panic("one change")
-  step = cause_of(state, reading, change, from, to)
+  step = cause_of(state, reading, change, from, to) else panic("it has a cause")
   expect change.kind is :left and step.event is :new_day and step.after.day == date("2027-02-28")
 }

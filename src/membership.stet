@@ -33,6 +33,12 @@ pub spec fn row_then(state: State, reading: Reading, point: Point, id: Text) -> 
   Row { id, values, group: definition.group_of(values, point.day) }
 }
 
+// The group that the record would be in, whether or not it matches, or none if it doesn't exist.
+pub spec fn group_then(state: State, reading: Reading, point: Point, id: Text) -> Group? {
+  definition = (try history.latest(state.definitions, reading.view, point.revision)).value
+  definition.group_of(try values_then(state, point, id), point.day)
+}
+
 fn row_in(state: State, definition: Definition, reader: Str, point: Point, id: Str) -> Row? {
   values = try records.values_at(state, id, point.revision)
   if not definition.filter.matches(values, Context { reader, today: point.day }) { return none }
@@ -66,11 +72,14 @@ pub fn Reading.arranged_at(self, state: State, point: Point) -> List<Row> {
 }
 
 pub fn Reading.has(self, state: State, point: Point, id: Str) -> Bool {
+  claim result == (row_then(state, self, point, id) is not none)
+
   row_in(state, views.definition_at(state, @view, point.revision), @reader, point, id) is not none
 }
 
-// Returns the group that the record would be in, whether or not it matches, if it exists.
 pub fn Reading.group_at(self, state: State, point: Point, id: Str) -> Group? {
+  claim result == group_then(state, self, point, id)
+
   values = try records.values_at(state, id, point.revision)
   views.definition_at(state, @view, point.revision).group_of(values, point.day)
 }

@@ -100,6 +100,7 @@ pub fn report_reply(
   shown = page.items.map(change => {
     from = previous else return show_change(schema, change, :first_visit)
     step = causes.cause_of(state, reading, change, from, now)
+      else panic("nothing changes without a step that changes it")
     show_change(schema, change, cause_json.show_cause(state, schema, change.row.id, step))
   })
 
