@@ -43,6 +43,8 @@ pub data ReportResponse {
 ReportResponse is Json { writes_null = true }
 
 fn show_change(schema: Schema, change: Change, cause: ShownCause) -> ShownChange {
+  claim result.record.id == change.row.id and result.change == word_for(change.kind)
+
   (word, from_group): (Str, ShownGroup?) = match change.kind {
     :arrived => ("arrived", none)
     :left => ("left", none)
@@ -73,14 +75,20 @@ pub fn report_reply(
     result.previous_total + result.arrived - result.left == result.total
   }
 
-  // Those totals are of the two visits that were asked for.
+  // It's a page of the comparison of the two visits that were asked for, and counts all of it.
   claim if succeeds {
     result.since == (wanted.since else (number - 1))
-      and has_total(state, reading, number, result.total)
+      and state.visits.row((reading.view, reading.reader, number)) is some(later)
       and if result.since == 0 {
-        result.previous_total == 0
+        shows(result, wanted, [], reading.rows_at(state, later.point))
       } else {
-        has_total(state, reading, result.since, result.previous_total)
+        state.visits.row((reading.view, reading.reader, result.since)) is some(earlier)
+          and shows(
+            result,
+            wanted,
+            reading.rows_at(state, earlier.point),
+            reading.rows_at(state, later.point),
+          )
       }
   }
 
@@ -104,6 +112,10 @@ pub fn report_reply(
     show_change(schema, change, cause_json.show_cause(state, schema, change.row.id, step))
   })
 
+  prove shown.size == page.items.size and every i, each in shown {
+    each.record.id == page.items[i].row.id and each.change == word_for(page.items[i].kind)
+  }
+
   ReportResponse {
     since,
     previous_total: before.size,
@@ -116,7 +128,35 @@ pub fn report_reply(
   }
 }
 
-spec fn has_total(state: State, reading: Reading, number: Int, total: Int) -> Bool {
-  state.visits.row((reading.view, reading.reader, number)) is some(visit)
-    and reading.rows_at(state, visit.point).size == total
+spec fn word_for(kind: reports.Kind) -> Str {
+  match kind {
+    :arrived => "arrived"
+    :left => "left"
+    :moved(_) => "moved"
+  }
+}
+
+// Whether the reply has the right counts for these two lists, and the right page of their changes.
+pub spec fn shows(
+  reply: ReportResponse,
+  wanted: WantedReport,
+  before: [Row],
+  after: [Row],
+) -> Bool {
+  changes = reports.compare(before, after)
+  reply.previous_total == before.size
+    and reply.total == after.size
+    and reply.arrived == changes.count(change => change.kind is :arrived)
+    and reply.left == changes.count(change => change.kind is :left)
+    and reply.moved == changes.count(change => change.kind is :moved(_))
+    and paging.is_page(
+      reply.changes.map(shown => shown.record.id),
+      reply.next,
+      changes.map(change => change.row.id),
+      wanted.from,
+      wanted.limit,
+    )
+    and every i, shown in reply.changes {
+      changes.get(wanted.from + i) is some(change) and shown.change == word_for(change.kind)
+    }
 }

@@ -2,6 +2,7 @@
 import ./history
 import ./invariants { follows, is_valid, share_past }
 import ./membership { Point, Reading, row_then }
+import ./report_routes { ReportResponse, WantedReport, report_reply }
 import ./state { State }
 import ./visit_routes { WantedPage, page_reply }
 
@@ -76,4 +77,44 @@ pub fn page_never_changes(
   }
 
   proof_only(identical(first, second))
+}
+
+// Once a page of a report has been served, it has the same counts and the same changes whenever
+// it's served again. This leaves out how each record and its cause are shown.
+pub fn report_never_changes(
+  earlier: State,
+  later: State,
+  reading: Reading,
+  number: Int,
+  wanted: WantedReport,
+) -> ProofOnly<Bool> fails nothing {
+  proved require is_valid(earlier), is_valid(later), follows(later, earlier, reading.view)
+  claim result
+
+  first = report_reply(earlier, reading, number, wanted) catch _ { return proof_only(true) }
+  second = report_reply(later, reading, number, wanted) catch _ {
+    return proof_only(
+      not is_kept(later, reading, number)
+        or (first.since != 0 and not is_kept(later, reading, first.since))
+    )
+  }
+
+  proof {
+    if earlier.visits.row((reading.view, reading.reader, number)) is some(visit) {
+      same_rows(earlier, later, reading, visit.point)
+    }
+
+    if earlier.visits.row((reading.view, reading.reader, first.since)) is some(visit) {
+      same_rows(earlier, later, reading, visit.point)
+    }
+  }
+
+  proof_only(
+    identical(first, ReportResponse { ..second, changes: first.changes })
+      and first.changes.size == second.changes.size
+      and every i,
+    shown in first.changes {
+      shown.record.id == second.changes[i].record.id and shown.change == second.changes[i].change
+    },
+  )
 }
