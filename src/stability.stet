@@ -1,4 +1,7 @@
-// Proves that a visit never changes under its reader. Nothing calls this code.
+// Proves that a visit never changes under its reader, nor a view by a rename. Nothing calls this
+// code.
+import time { Date }
+import ./fields { Schema }
 import ./history
 import ./invariants { follows, is_valid, share_past }
 import ./membership { Point, Reading, row_then }
@@ -117,4 +120,37 @@ pub fn report_never_changes(
       shown.record.id == second.changes[i].record.id and shown.change == second.changes[i].change
     },
   )
+}
+
+// Renaming a field or a choice, or any other change to the fields, leaves each view with the same
+// records, in the same groups and the same order.
+pub fn renaming_changes_no_view(
+  edit state: State,
+  schema: Schema,
+  reading: Reading,
+  day: Date,
+) -> ProofOnly<Bool> {
+  proved require is_valid(state)
+  claim result
+
+  spec earlier = state
+  then = Point { revision: state.revision, day }
+  before = reading.arranged_at(state, then)
+  state.save_schema(schema)
+  now = Point { revision: state.revision, day }
+  after = reading.arranged_at(state, now)
+
+  proof history.quiet_keeps_latest(state.definitions, reading.view, then.revision, now.revision)
+  prove every id: Text {
+    identical(row_then(earlier, reading, then, id), row_then(state, reading, now, id))
+  } by {
+    history.quiet_keeps_latest(state.record_versions, id, then.revision, now.revision)
+  }
+
+  proof same_members_sorted(
+    reading.rows_at(earlier, then),
+    reading.rows_at(state, now),
+    (a, b) => a.id < b.id,
+  )
+  proof_only(identical(before, after))
 }
