@@ -13,6 +13,7 @@ import server/saved_state
 import ./accounts
 import ./calendar
 import ./field_routes
+import ./privacy
 import ./record_routes
 import ./report_routes
 import ./stability

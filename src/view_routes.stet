@@ -20,7 +20,7 @@ pub fn add_routes(edit router: http.Router<Text>) {
   router.write("DELETE /views/:id", delete)
 }
 
-data ViewSummary is Json { id: Text, name: Text, owner: Text, is_shared: Bool }
+pub data ViewSummary is Json { id: Text, name: Text, owner: Text, is_shared: Bool }
 
 fn summarize(id: Str, view: views.View) -> ViewSummary {
   ViewSummary { id, name: view.name, owner: view.owner.name, is_shared: view.is_shared }
@@ -32,21 +32,27 @@ ViewsResponse is Json { writes_null = true }
 data Wanted is http.Query { from: Text = "", limit: PageSize = 50 }
 
 fn list(caller: SignedIn<Text>, request: Request, wanted: Wanted) -> ViewsResponse {
-  database.read(request, state => {
-    page = state.views.all().page<ViewSummary>(wanted.from, wanted.limit, (id, view) => {
-      if view.is_visible_to(caller.id) { summarize(id, view) } else { none }
-    })
-
-    ViewsResponse { views: page.items, next: page.next }
-  })
+  database.read(request, state => list_reply(state, caller.id, wanted))
 }
 
-data ViewResponse is Json {
+fn list_reply(state: State, reader: Str, wanted: Wanted) -> ViewsResponse {
+  claim every listed in result.views {
+    state.views.row(listed.id) is some(view) and (view.is_shared or view.owner.id == reader)
+  }
+
+  page = state.views.all().page<ViewSummary>(wanted.from, wanted.limit, (id, view) => {
+    if view.is_visible_to(reader) { summarize(id, view) } else { none }
+  })
+
+  ViewsResponse { views: page.items, next: page.next }
+}
+
+pub data ViewResponse is Json {
   summary: format.Flat<ViewSummary>,
   definition: format.Flat<ShownDefinition>,
 }
 
-fn show_view(state: State, reader: Str, id: Str) -> ViewResponse {
+pub fn show_view(state: State, reader: Str, id: Str) -> ViewResponse {
   view = views.visible(state, reader, id)
   definition = views.definition_at(state, id, state.revision)
   ViewResponse {

@@ -1,5 +1,4 @@
-import server/scenarios { anonymous }
-import server/two_worlds
+import server/scenarios
 import ./scenes { add_view, log_in, my_week, set_up_team, with_server }
 
 with scenarios
@@ -38,23 +37,6 @@ test "a view needs a name, and says what's wrong with its definition" {
       reply = ann.post("/views", body)
       expect reply.status() == 400 and reply.text_at("field") == field
     }
-  })
-}
-
-test "nobody else can tell that Ann has a private view" {
-  two_worlds.run(with_server, worlds => {
-    (ann, bo) = set_up_team()
-    _ = worlds.secretly(
-      owner: ann,
-      outsiders: [bo, anonymous()],
-      () => ann.post("/views", `{"name":"Secret plans"}`),
-    )
-
-    // The test can't make up these requests by itself.
-    scenes.edit_record(bo, scenes.add_record(bo, `{"Title":"a"}`), `{"Title":"b"}`)
-    own = add_view(bo, `{"name":"Secret plans"}`)
-    _ = bo.put(own, my_week)
-    _ = bo.get("{scenes.visit(bo, own)}/changes")
   })
 }
 

@@ -1,0 +1,61 @@
+// Proves that a private view can't be told from one that doesn't exist. Nothing calls this code.
+import error
+import ./history { Stamp }
+import ./membership { Reading }
+import ./report_routes { WantedReport }
+import ./state { State }
+import ./view_routes
+import ./views { Draft }
+import ./visit_routes { WantedPage }
+import ./visits
+
+// Every route that names a view, with its other inputs. Add a case for each new one.
+pub type Ask =
+  | show
+  | replace(Draft)
+  | delete
+  | open
+  | list_visits
+  | page(Int, WantedPage)
+  | report(Int, WantedReport)
+
+// Makes the call that the route's handler does.
+fn carry_out(edit state: State, view: Str, stamp: Stamp, ask: Ask) {
+  reading = Reading { view, reader: stamp.by.id }
+  match ask {
+    :show => _ = view_routes.show_view(state, reading.reader, view)
+    :replace(draft) => views.update(edit state, view, stamp, draft)
+    :delete => views.delete(edit state, reading.reader, view)
+    :open => _ = visits.open(edit state, view, stamp)
+    :list_visits => _ = visits.list(state, reading)
+    :page(number, wanted) => _ = visit_routes.page_reply(state, reading, number, wanted)
+    :report(number, wanted) => _ = report_routes.report_reply(state, reading, number, wanted)
+  }
+}
+
+fn refusal_of(edit state: State, view: Str, stamp: Stamp, ask: Ask) -> error.Error? {
+  carry_out(edit state, view, stamp, ask) catch refusal { return refusal }
+  none
+}
+
+// Whatever is asked of someone else's private view is refused, and the refusal is just what it
+// would be in any other state that had no such view. So it doesn't depend on the view's name,
+// definitions or visits, even the asker's own from when it was shared.
+pub fn private_view_seems_not_to_exist(
+  edit state: State,
+  edit other: State,
+  id: Str,
+  stamp: Stamp,
+  ask: Ask,
+) -> ProofOnly<Bool> fails nothing {
+  claim result
+
+  view = state.views.get(id) else return proof_only(true)
+  if view.is_shared or view.owner.id == stamp.by.id or other.views.has(id) {
+    return proof_only(true)
+  }
+
+  if_private = refusal_of(edit state, id, stamp, ask)
+  if_missing = refusal_of(edit other, id, stamp, ask)
+  proof_only(if_private is not none and identical(if_private, if_missing))
+}
