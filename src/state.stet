@@ -11,7 +11,7 @@ import ./history { History }
 import ./invariants
 import ./values { Values }
 import ./views { View }
-import ./visits { Visit }
+import ./visits { Visit, kept_visits }
 
 pub const admin_role = 1
 
@@ -132,6 +132,15 @@ pub State is saved_state.Stored {
     kept_by_reader =
       tx.keeps_rule("only its reader adds or drops a visit, and nobody changes one", by_reader)
     proved require kept_by_reader
+
+    visits_last = visits.all_changes(before.visits, ((view, reader, number), _, now) => {
+      now is not none
+        or not views.has(view)
+        or (number.checked_add(kept_visits) is some(newer) and visits.has((view, reader, newer)))
+    })
+
+    kept_visits_last = tx.keeps_rule("a visit is kept until newer ones take its place", visits_last)
+    proved require kept_visits_last
 
     // A visit at a later revision would change under its reader, and one at an earlier revision or
     // on another day would hide news.

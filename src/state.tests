@@ -106,6 +106,17 @@ test "only its reader adds or drops a visit, and nobody changes one" {
   }) == rule
 }
 
+test "a visit is kept until newer ones take its place" {
+  rule = "a visit is kept until newer ones take its place"
+  expect broken_by("bo", state => state.visits.remove(("v1", "bo", 1))) == rule
+  for (newer, broken) in [(100, some(rule)), (101, none)] {
+    expect broken_by("bo", state => {
+      state.visits.insert(("v1", "bo", newer), error.found(state.visits.get(("v1", "bo", 1))))
+      state.visits.remove(("v1", "bo", 1))
+    }) == broken
+  }
+}
+
 test "a new visit is of the list as it stands now" {
   now = Visit { point: Point { revision: 3, day: date("2027-03-01") }, opened_at: stamp("bo").at }
   expect broken_by("bo", state => state.visits.insert(("v1", "bo", 2), now)) is none
@@ -119,8 +130,12 @@ test "a new visit is of the list as it stands now" {
     == "a new visit is of the list as it stands now"
 }
 
-test "a view's visits and definitions are deleted with it" {
+test "a view's visits and definitions are deleted with it, and no other view's" {
   var state = sample()
+  draft = views.Draft { name: "Other", is_shared: true, definition: Definition {} }
+  views.create(edit state, "v10", stamp("ann"), draft)
+  _ = visits.open(edit state, "v10", stamp("bo"))
   views.delete(edit state, "ann", "v1")
-  expect state.visits.size() == 0 and state.definitions.size() == 0
+  expect state.visits.all().keys() == [("v10", "bo", 1)]
+  expect state.definitions.all().keys() == [("v10", 4)]
 }
