@@ -39,7 +39,23 @@ fn show_differences(schema: Schema, before: Values, after: Values) -> List<Field
   })
 }
 
+// Whether the cause names this step: who made the edit and when, or else the day that began.
+pub spec fn names(cause: ShownCause, step: Step) -> Bool {
+  match cause {
+    :first_visit => false
+    :record_created(Edit { by, at })
+      | :record_deleted(Edit { by, at })
+      | :record_edited(RecordEdit { by, at, .. }) =>
+        step.event is :record_edit(stamp) and by == stamp.by.name and at == stamp.at
+    :view_edited(Edit { by, at }) =>
+      step.event is :view_edit(stamp) and by == stamp.by.name and at == stamp.at
+    :date_changed(NewDay { date }) => step.event is :new_day and date == step.after.day
+  }
+}
+
 pub fn show_cause(state: State, schema: Schema, record: Str, step: Step) -> ShownCause {
+  claim names(result, step)
+
   match step.event {
     :new_day => :date_changed(NewDay { date: step.after.day })
     :view_edit(stamp) => :view_edited(show_edit(stamp))

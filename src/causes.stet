@@ -34,31 +34,41 @@ fn makes_difference(state: State, reading: Reading, change: Change, step: Step) 
   }
 }
 
+// The step really happened between the two visits. It left the record as the later one finds it,
+// which it wasn't just before, and no step after it made a difference.
+pub spec fn is_cause(
+  state: State,
+  reading: Reading,
+  change: Change,
+  from: Point,
+  to: Point,
+  cause: Step,
+) -> Bool {
+  opaque
+
+  steps = steps_between(state, reading.view, change.row.id, from, to)
+  is_real(state, reading.view, change.row.id, cause)
+    and from.revision <= cause.before.revision
+    and cause.after.revision <= to.revision
+    and differs(state, reading, change, cause.before, to)
+    and not differs(state, reading, change, cause.after, to)
+    and is_timeline(state, reading.view, change.row.id, from, to, steps)
+    and any i, step in steps {
+      step == cause and every j in (i + 1)..steps.size {
+        not differs(state, reading, change, steps[j].before, steps[j].after)
+      }
+    }
+}
+
 // Returns none only if the state isn't valid.
 pub fn cause_of(state: State, reading: Reading, change: Change, from: Point, to: Point) -> Step? {
   proved require if invariants.is_valid(state) {
     from.revision <= to.revision and differs(state, reading, change, from, to)
   }
 
-  // Every change has a cause. It really happened between the two visits, and it left the record as
-  // the later one finds it, which it wasn't just before.
+  // Every change has a cause.
   claim if invariants.is_valid(state) {
-    result is some(cause)
-      and is_real(state, reading.view, change.row.id, cause)
-      and from.revision <= cause.before.revision
-      and cause.after.revision <= to.revision
-      and differs(state, reading, change, cause.before, to)
-      and not differs(state, reading, change, cause.after, to)
-  }
-
-  // It's the last step that made a difference.
-  spec all = steps_between(state, reading.view, change.row.id, from, to)
-  claim if invariants.is_valid(state) and result is some(cause) {
-    is_timeline(state, reading.view, change.row.id, from, to, all) and any i, step in all {
-      step == cause and every j in (i + 1)..all.size {
-        not differs(state, reading, change, all[j].before, all[j].after)
-      }
-    }
+    result is some(cause) and is_cause(state, reading, change, from, to, cause)
   }
 
   steps = steps_between(state, reading.view, change.row.id, from, to)

@@ -100,7 +100,7 @@ type Action =
   | turn_page(Member)
 
 // A visit that's being paged through. `world` is a position in `Run.worlds`.
-data Session { path: Text, world: Int, next: Int? = 0, seen: List<Text> = [] }
+data Session { path: Text, world: Int, report: List<Text>, next: Int? = 0, seen: List<Text> = [] }
 
 data Run {
   clients: List<TestClient>,
@@ -191,9 +191,13 @@ fn Run.open(edit self, reader: Member) {
     none => [World { preset: :my_week }, World { ..@now(), event: "first_visit" }]
   }
 
-  expect @report(reader, path) == expected_report(worlds, reader)
+  report = expected_report(worlds, reader)
+  expect @report(reader, path) == report
+
+  // Nothing that has happened since the last visit has changed its report.
+  if @sessions[Int(reader)] is some(last) { expect @report(reader, last.path) == last.report }
   @finish_paging(reader)
-  @sessions[Int(reader)] = Session { path, world: @worlds.size - 1 }
+  @sessions[Int(reader)] = Session { path, world: @worlds.size - 1, report }
 }
 
 fn Run.act(edit self, action: Action) {

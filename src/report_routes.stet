@@ -7,11 +7,13 @@ import ./cause_json { ShownCause }
 import ./causes
 import ./definitions { Row }
 import ./fields { Schema }
-import ./membership { Reading }
+import ./invariants
+import ./membership { Point, Reading }
 import ./paging { PageSize }
 import ./reports { Change }
 import ./row_json { ShownGroup, ShownRow }
 import ./state { State, database }
+import ./timeline { Step }
 import ./visit_routes { scans_the_list }
 import ./visits
 
@@ -44,6 +46,7 @@ ReportResponse is Json { writes_null = true }
 
 fn show_change(schema: Schema, change: Change, cause: ShownCause) -> ShownChange {
   claim result.record.id == change.row.id and result.change == word_for(change.kind)
+  claim identical(result.cause, cause)
 
   (word, from_group): (Str, ShownGroup?) = match change.kind {
     :arrived => ("arrived", none)
@@ -92,6 +95,20 @@ pub fn report_reply(
       }
   }
 
+  // Each change is shown with its cause between those visits.
+  claim if succeeds
+      and invariants.is_valid(state)
+      and result.since != 0
+      and state.visits.row((reading.view, reading.reader, result.since)) is some(earlier)
+      and state.visits.row((reading.view, reading.reader, number)) is some(later) {
+    changes =
+      reports.compare(reading.rows_at(state, earlier.point), reading.rows_at(state, later.point))
+    every i, shown in result.changes {
+      changes.get(wanted.from + i) is some(change)
+        and blames(state, reading, change, earlier.point, later.point, shown.cause)
+    }
+  }
+
   now = visits.find(state, reading, number).point
   since = wanted.since else (number - 1)
   if since >= number {
@@ -116,6 +133,10 @@ pub fn report_reply(
     each.record.id == page.items[i].row.id and each.change == word_for(page.items[i].kind)
   }
 
+  prove if invariants.is_valid(state) and previous is some(from) {
+    every i, each in shown { blames(state, reading, page.items[i], from, now, each.cause) }
+  }
+
   ReportResponse {
     since,
     previous_total: before.size,
@@ -125,6 +146,19 @@ pub fn report_reply(
     total: after.size,
     changes: shown,
     next: page.next,
+  }
+}
+
+spec fn blames(
+  state: State,
+  reading: Reading,
+  change: Change,
+  from: Point,
+  to: Point,
+  cause: ShownCause,
+) -> Bool {
+  any step: Step {
+    causes.is_cause(state, reading, change, from, to, step) and cause_json.names(cause, step)
   }
 }
 

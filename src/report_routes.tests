@@ -67,6 +67,38 @@ test "a new week alone changes what's due this week" {
   })
 }
 
+test "a report is the same after later edits, a rename, a new week and a crash" {
+  with_server(() => {
+    (ann, bo) = set_up_team()
+    root = log_in("root")
+    ids = ["a", "b"].map(title => add_task(bo, title, "2027-03-03"))
+    view = add_view(ann, my_week)
+    _ = visit(ann, view)
+
+    // The report needs a choice and a field that the earlier visit didn't have.
+    expect root.post("/fields/1/choices", `{"name":"Stuck"}`).status() == 201
+    expect root.post("/fields", `{"name":"Size","kind":"number"}`).status() == 201
+    edit_record(bo, ids[0], `{"Status":"Stuck","Size":2}`)
+    edit_record(bo, ids[1], `{"Owner":"bo"}`)
+    changes = "{visit(ann, view)}/changes"
+    report = ann.get(changes)
+    expect summary(report) == "b left, a moved"
+    expect report.json_at("changes.1.cause.fields")
+      == `[{"field":"Status","from":"Open","to":"Stuck"},{"field":"Size","from":null,"to":2}]`
+
+    edit_record(ann, ids[0], `{"Status":"Done"}`)
+    edit_record(ann, ids[1], `{"Owner":"ann"}`)
+    expect ann.delete("/records/{ids[1]}").status() == 204
+    expect root.patch("/fields/1", `{"name":"Phase"}`).status() == 200
+    expect ann.put(view, `{"name":"Everything"}`).status() == 200
+    _ = visit(ann, view)
+    wait(day * 7)
+    scenarios.kill()
+    scenarios.start([])
+    expect ann.get(changes).body == report.body
+  })
+}
+
 test "a rename is no news" {
   with_server(() => {
     (ann, _) = set_up_team()
