@@ -41,6 +41,7 @@ test "a period reads back" (period: Period) { expect parse_period(show_period(pe
 expect parse_period("this_month-3") == Period { unit: :month, ahead: -3 }
 expect parse_period(each("", "today1", "today+", "today+-1", "today+2147483648", "week")) is none
 expect parsed("\{}") == Definition {}
+expect parsed(`{"group":{"field":"date","by":"value"}}`).grouping?.by == :value
 
 test "a definition that makes no sense is refused, at the part that's wrong" {
   for (text, path) in [

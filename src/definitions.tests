@@ -22,6 +22,10 @@ test "each kind of value sorts both ways, with ties in order and empty fields la
     (:date(date("1969-12-31")), :date(date("2027-01-01"))),
     (:choice(0), :choice(1)),
     (:person(person("ann")), :person(person("Bo"))),
+    (
+      :person(values.Person { name: "ann", id: "2" }),
+      :person(values.Person { name: "bo", id: "1" }),
+    ),
   ]
 
   for (low, high) in kinds {
@@ -45,6 +49,46 @@ test "a later sort term breaks ties, as the first does within a group" {
   dearest = SortTerm { field: 1, descending: true }
   expect arranged(Definition { sort: [SortTerm { field: 0 }, dearest] }, pairs) == "24301"
   expect arranged(Definition { grouping: Grouping { field: 0 }, sort: [dearest] }, pairs) == "24301"
+}
+
+type SmallField = Int where 0 <= it <= 2
+type SmallValue = Int where 0 <= it <= 2
+type Terms = List<(SmallField, Bool)> where it.size <= 5
+
+test "rows are in the order of one key, made of the group, each term and the position" (
+  group: SmallField?,
+  terms: Terms,
+  records: List<[SmallValue?; 3]>,
+) {
+  definition = Definition {
+    grouping: group.map(field => Grouping { field }),
+    sort: terms.map(((field, descending)) => SortTerm { field, descending }),
+  }
+
+  var rows = List<Row>(), keys = List<(List<Int>, Int)>()
+  for at, cells in records {
+    var record = Values()
+    for field in 0..3 {
+      if cells[field] is some(n) { record[field] = :choice(n) }
+    }
+
+    rows.push(Row {
+      id: "{at}",
+      values: Frozen.of(record),
+      group: definition.group_of(record, date("2027-03-03")),
+    })
+
+    var key = List<Int>()
+    if group is some(field) { key.push(cells[field] else 9) }
+    for (field, descending) in terms {
+      key.push(cells[field].map(n => if descending { -n } else { Int(n) }) else 9)
+    }
+
+    keys.push((key, at))
+  }
+
+  definition.arrange(edit rows)
+  expect rows.map(row => row.id) == keys.sorted().map(((_, at)) => "{at}")
 }
 
 test "a group stays together beside one whose text is nearly the same" {

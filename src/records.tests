@@ -16,6 +16,18 @@ test "a record can be read as it stood at each revision" {
   expect titles == [none, text("first"), text("first"), text("second"), none]
 }
 
+test "moving a value to another field is an edit" {
+  var state = State {}
+  create(edit state, "r1", stamp("ann"), title("tea"))
+  update(
+    edit state,
+    "r1",
+    stamp("ann"),
+    Map.of_pairs([(FieldId(0), none), (FieldId(1), some(text("tea")))]),
+  )
+  expect current(state, "r1").value == Map.of_pairs([(FieldId(1), text("tea"))])
+}
+
 test "a record's text is limited, over all of its fields" {
   var state = State {}
   create(edit state, "r1", stamp("ann"), title("a".repeat(16_384)))

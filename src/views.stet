@@ -52,6 +52,15 @@ pub fn create(edit state: State, id: Str, stamp: Stamp, draft: Draft) {
 }
 
 pub fn update(edit state: State, id: Str, stamp: Stamp, draft: Draft) {
+  // Its owner can always replace a view, and it then has the definition that they sent.
+  claim succeeds == ((old state).views.row(id)?.owner.id == stamp.by.id)
+  claim if succeeds {
+    state.views.row(id)?.is_shared == draft.is_shared
+      and history.latest(state.definitions, id, state.revision) is some(version)
+      and (identical(version.value.value, draft.definition)
+        or version.value.value == draft.definition)
+  }
+
   check_owner(state, stamp.by.id, id)
   state.views.put(id, View { owner: stamp.by, name: draft.name, is_shared: draft.is_shared })
   if draft.definition != definition_at(state, id, state.revision).value {

@@ -7,3 +7,15 @@ test "each member can have 200 views" {
   expect create(edit state, "more", stamp("ann"), draft) fails error.Error { status: 409, .. }
   create(edit state, "more", stamp("bo"), draft)
 }
+
+test "an edit of just a view's group or sort is saved" {
+  var state = State {}
+  draft = Draft { name: "All", is_shared: false, definition: Definition {} }
+  create(edit state, "v", stamp("ann"), draft)
+  definition = each(
+    Definition { grouping: definitions.Grouping { field: 0 } },
+    Definition { sort: [definitions.SortTerm { field: 0 }] },
+  )
+  update(edit state, "v", stamp("ann"), Draft { ..draft, definition })
+  expect definition_at(state, "v", state.revision).value == definition
+}

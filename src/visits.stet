@@ -26,6 +26,15 @@ fn last_number(state: State, reading: Reading) -> Int {
 
 // Returns the new visit's number.
 pub fn open(edit state: State, view: Str, stamp: Stamp) -> Int {
+  // Whoever may see a view can open it, and then has a visit to it as it stands now.
+  claim succeeds
+    == ((old state).views.row(view) is some(seen)
+      and (seen.is_shared or seen.owner.id == stamp.by.id))
+  claim if succeeds {
+    state.visits.row((view, stamp.by.id, result))?.point
+      == Point { revision: state.revision, day: stamp.day }
+  }
+
   reader = stamp.by.id
   _ = views.visible(state, reader, view)
   number = last_number(state, Reading { view, reader }) + 1
