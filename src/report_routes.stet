@@ -149,6 +149,7 @@ pub fn report_reply(
   }
 }
 
+// Whether what's shown is this change's cause.
 spec fn blames(
   state: State,
   reading: Reading,

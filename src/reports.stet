@@ -1,4 +1,6 @@
 // What's different about a view between two visits.
+part proofs/reports
+
 import ./definitions { Group, Row }
 
 pub type Kind = arrived | left | moved(from: Group)
@@ -37,7 +39,6 @@ fn moves(earlier: Map<Text, Group>, after: [Row]) -> List<Change> {
   var moved = List<Change>()
   for at, row in after {
     invariant every change in moved { has_row(after[..at], change.row) }
-    invariant if after.all_distinct(each => each.id) { moved.all_distinct(change => change.row.id) }
 
     from = earlier.get(row.id) else continue
     if from != row.group { moved.push(Change { kind: :moved(from), row }) }
@@ -122,33 +123,4 @@ pub fn compare(before: [Row], after: [Row]) -> List<Change> {
   }
 
   arrived + left + moved
-}
-
-proof fn three_kinds(arrived: [Change], left: [Change], moved: [Change]) {
-  require every change in arrived { change.kind is :arrived }
-  require every change in left { change.kind is :left }
-  require every change in moved { change.kind is :moved(_) }
-  claim (arrived + left + moved).count(change => change.kind is :arrived) == arrived.size
-  claim (arrived + left + moved).count(change => change.kind is :left) == left.size
-}
-
-// Each row of `one` that's also in `other` is a different row there.
-proof fn as_many_stay(one: [Row], other: [Row]) {
-  require one.all_distinct(row => row.id)
-  claim one.count(row => lists(other, row.id)) <= other.count(row => lists(one, row.id))
-
-  pigeonhole(
-    one.filter(row => lists(other, row.id)),
-    row => row.id,
-    other.filter(row => lists(one, row.id)).map(row => row.id),
-  )
-}
-
-proof fn distinct_join(one: [Change], other: [Change]) {
-  require one.all_distinct(change => change.row.id), other.all_distinct(change => change.row.id)
-  require every first in one {
-    every second in other { first.row.id != second.row.id }
-  }
-
-  claim (one + other).all_distinct(change => change.row.id)
 }

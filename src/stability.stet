@@ -115,10 +115,10 @@ pub fn report_never_changes(
   proof_only(
     identical(first, ReportResponse { ..second, changes: first.changes })
       and first.changes.size == second.changes.size
-      and every i,
-    shown in first.changes {
-      shown.record.id == second.changes[i].record.id and shown.change == second.changes[i].change
-    },
+      and every i in 0..first.changes.size {
+        first.changes[i].record.id == second.changes[i].record.id
+          and first.changes[i].change == second.changes[i].change
+      }
   )
 }
 
@@ -143,8 +143,6 @@ pub fn renaming_changes_no_view(
   proof history.quiet_keeps_latest(state.definitions, reading.view, then.revision, now.revision)
   prove every id: Text {
     identical(row_then(earlier, reading, then, id), row_then(state, reading, now, id))
-  } by {
-    history.quiet_keeps_latest(state.record_versions, id, then.revision, now.revision)
   }
 
   proof same_members_sorted(

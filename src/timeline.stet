@@ -1,5 +1,7 @@
 // The time between two visits, cut into steps. In each step just one thing happens that could
 // affect a record's place in a view.
+part proofs/timeline
+
 import time { Date }
 import ./history { Stamp }
 import ./invariants
@@ -86,9 +88,6 @@ fn midnights(from: Point, last_day: Date) -> List<Step> {
       and before.revision == from.revision
     invariant before.day.day_number()
       == from.day.day_number() + if from.day.day_number() < last_day.day_number() { i } else { -i }
-    invariant every j, step in steps {
-      is_midnight(from, last_day, j, step) and step.before == reached(from, steps, j)
-    }
 
     day = Date.from_day_number(before.day.day_number() + direction)
     after = Point { ..before, day }
@@ -158,6 +157,8 @@ pub fn steps_between(state: State, view: Str, record: Str, from: Point, to: Poin
   var steps = List<Step>(), point = from
   for i, step in edits {
     invariant point == reached(from, edits, i) and point == reached(from, steps, steps.size)
+
+    // The steps so far leave nothing out, and don't end at a midnight.
     invariant if invariants.edits_are_apart(state) {
       leads_on(state, view, record, from, steps) and steps.last()?.event != :new_day
     }
@@ -179,31 +180,4 @@ pub fn steps_between(state: State, view: Str, record: Str, from: Point, to: Poin
   }
 
   steps + days
-}
-
-proof fn add_midnights(
-  state: State,
-  view: Text,
-  record: Text,
-  from: Point,
-  steps: [Step],
-  days: [Step],
-  last_day: Date,
-) {
-  require leads_on(state, view, record, from, steps), steps.last()?.event != :new_day
-  require every i, step in days {
-    is_midnight(reached(from, steps, steps.size), last_day, i, step)
-      and step.before == reached(reached(from, steps, steps.size), days, i)
-  }
-
-  claim leads_on(state, view, record, from, steps + days)
-  claim reached(from, steps + days, steps.size + days.size)
-    == reached(reached(from, steps, steps.size), days, days.size)
-}
-
-proof fn add_edit(state: State, view: Text, record: Text, from: Point, steps: [Step], step: Step) {
-  require leads_on(state, view, record, from, steps), step.event is not :new_day
-  require is_real(state, view, record, step)
-  require nothing_happens(state, view, record, reached(from, steps, steps.size), step.before)
-  claim leads_on(state, view, record, from, steps + [step])
 }
