@@ -7,6 +7,7 @@ SPEC.md is a short brief. These are the readings that the program follows.
 - **Whose week is "this week"?** The whole list has one time zone, and weeks run from Monday to Sunday.
 - **What if the view itself was edited?** The brief names only edits and dates as causes. An edit of the view's definition is reported as a cause too, so that the reports still add up.
 - **Which of several edits is responsible?** The last one that made the difference.
+- **What if a private view is shared again?** Its readers get their visits back, and a report covers the time when it was private. So it can blame an edit of the view that was made then, and show who made it and when, though never the definition itself.
 - **Who may join?** Everyone who's signed in sees the whole list, so only an administrator adds members.
 
 ## Rules that must always hold

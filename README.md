@@ -79,22 +79,42 @@ A date can also be compared with `today`, `this_week` or `this_month`, with an o
 
 ## What's proved and what's tested
 
-The proofs take the server library's store and sign-in on trust.
+The proofs take the server library's store and sign-in on trust, and are about calls that return, so they don't rule out a panic or a timeout.
 
-Proved:
-- No route changes a saved version of a record or of the fields, or adds one in the past. The same goes for a view's definitions until the view is deleted. A saved visit is never altered.
-- Whether a record is in a visit, and its values and group there, depend only on the reader, the visit's day, and the versions of that record and that view up to the visit. So later edits and renames can't change them.
-- A visit lists no record twice, and sorting neither adds nor loses one. Following `next` through a list gives each item once, in order.
-- Comparing two visits' records gives arrivals and departures such that the earlier records, plus the arrivals, minus the departures, are exactly the later ones. Each change that it lists is real, and it misses no change of group.
-- Only an administrator changes the fields, and no field or choice is removed, nor a field given another kind. Only its owner changes a view. Only its reader adds or drops a visit, until the view is deleted. Each edit of a record or a view is saved with the id of the member who made it.
-- Looking up a view, or a visit to it, fails unless the view is the reader's own or is shared.
+**Saved data** (src/state.stet). These are proved for every route, and are also checked at each change:
+- No route changes a saved version of a record or of the fields, or adds one in the past. The same goes for a view's definitions until the view is deleted.
+- Each edit of a record or a view is saved with the id of the member who made it, and the time and day of the change.
+- A new visit is saved with the current revision, time and day, and is never altered. Until the view is deleted, only its reader adds or drops one, and it's only dropped to make way for the visit 100 after it.
+- Only an administrator changes the fields, and no field or choice is removed, nor a field given another kind. Only its owner changes a view.
 
-Checked at run time: the step that a report blames did change whether the record matched, or its group.
+It's also proved that a new store has the facts in src/invariants.stet, such as that each record has an id for the scan to find, and that every route keeps them. The proofs below rely on those. They aren't checked at run time, so they don't cover data that something else has edited.
 
-Only tested:
-- What each filter, group and sort means, that the scan reaches every record, and that a visit is in the same order for each of its pages.
-- That every change has a cause, and that it's the last one that made the difference.
-- That the routes join the proved parts correctly and write the right JSON, and that `GET /views` hides private views.
+**A visit's records** (src/membership.stet, src/visit_routes.stet, src/stability.stet). Proved:
+- A visit lists a record exactly when the view's filter at that time matched the record's values at that time, for that reader and day. It lists each once, and sorting neither adds nor loses one.
+- A page has the next `limit` of those records, and the right `total`. Following `next` gives each record once.
+- Once a page has been served, it's served again just as it was, whatever is saved meanwhile, for as long as the visit is kept and the reader may see the view. That covers its records, their order, their values and the fields' names.
+- Renaming a field or a choice leaves every view with the same records, in the same groups and order.
+
+These proofs use the code's own filters, groups and sorts. What each of those means is only tested.
+
+**Reports** (src/reports.stet, src/causes.stet, src/report_routes.stet, src/stability.stet). Proved:
+- The earlier visit's records, plus the arrivals, minus the departures, are exactly the later visit's. Each change is real, no record is reported twice, and no change of group is missed.
+- A reply counts all of those changes, so `previous_total + arrived - left = total`. Its pages give each change once, and have the same counts and changes whenever they're read.
+- Every change since an earlier visit has a cause. It's a saved edit of that record or that view, or a midnight, between the two visits. It made the difference, and no edit or midnight after it did. If the clock was set back, the days between two edits are counted straight from one's day to the other's.
+- The reply names that cause: whether it was the record or the view, with its `by` and `at`, or else its `date`.
+
+Only tested: whether a record's edit is called a creation, an edit or a deletion, the `fields` that it lists, `first_visit`, and that a report's text is the same each time.
+
+**Private views** (src/privacy.stet, src/view_routes.stet, src/visits.stet). Proved:
+- Reading, replacing, deleting or opening someone else's private view, or reading your visits to it, their pages or their reports, is refused just as if there were no such view.
+- `GET /views` lists only your own views and shared ones.
+- Whoever may see a view can open it, and its owner can replace it.
+
+Only tested, by playing a scene with and without the secret and comparing what others are sent: that no other reply shows that a private view was created, edited or visited, whether a shared one was made private or deleted, or that someone else looked at a shared one. Nothing checks how long a reply takes.
+
+**Also only tested:**
+- That each handler passes on the real caller, reads its request correctly, saves the values that were sent, and writes the right JSON for values and groups.
+- Which day it is in the time zone.
 - Accounts, races, crashes and disk faults.
 
 src/main.tests compares pages, reports and causes with an independent model, and test/run.py runs the built server with a full list.
