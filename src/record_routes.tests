@@ -44,3 +44,16 @@ test "a value that doesn't fit its field is refused, and the reply says where" {
     }
   })
 }
+
+test "a member whose name is an e-mail address can be given a record, and find it in a view" {
+  with_server(() => {
+    (ann, _) = set_up_team()
+    cy = scenes.add_member("cy@example.com")
+    task = `{"values":{"Title":"a","Owner":"Cy@Example.com"}}`
+    expect ann.post("/records", task).status() == 201
+    for wanted in [`"op":"is_me"`, `"op":"equal","value":"cy@example.com"`] {
+      view = scenes.add_view(cy, "\{\"name\":\"Cy's\",\"filter\":\{\"field\":\"Owner\",{wanted}}}")
+      expect scenes.titles(cy.get("{scenes.visit(cy, view)}/records")) == "a"
+    }
+  })
+}
