@@ -32,7 +32,8 @@ pub fn Names.read_value(self, id: FieldId, node: Node) -> Value {
     :choice =>
       :choice(field.find_choice(node.text()) else fail node.error("isn't one of the choices"))
     :person => {
-      member = @members.by_name(node.text()) else fail node.error("doesn't name a member")
+      // Nobody confirms a name that's an e-mail address, but an administrator chose it.
+      member = @members.any_by_name(node.text()) else fail node.error("doesn't name a member")
       :person(Person { name: member.name, id: member.id })
     }
   }
