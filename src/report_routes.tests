@@ -1,7 +1,12 @@
+import tasks
 import server/scenarios { Reply, day, wait }
+import ./samples { stamp }
 import ./scenes {
   add_record, add_view, edit_record, log_in, my_week, set_up_team, visit, with_server,
 }
+import ./views
+import ./records
+import ./values
 
 with scenarios
 
@@ -211,4 +216,26 @@ test "a record moves to overdue on the day after it's due" {
     expect reply.text_at("changes.0.from_group.value") == "later"
     expect reply.text_at("changes.0.record.group.value") == "overdue"
   })
+}
+
+// The limit on memory and the number of edits are both scaled down from a server's.
+test "a report can be read however often its record was edited" {
+  var state = State {}, schema = Schema {}
+  cost = schema.add_field("Cost", :number)
+  state.save_schema(schema)
+  draft = views.Draft { name: "All", is_shared: false, definition: definitions.Definition {} }
+  views.create(edit state, "v", stamp("ann"), draft)
+  _ = visits.open(edit state, "v", stamp("ann"))
+  records.create(edit state, "r", stamp("bo"), Map())
+  for n in 0..5_000 {
+    patch = Map.of_pairs([(cost, some(values.Value.number(values.Number.units(n))))])
+    records.update(edit state, "r", stamp("robot"), patch)
+  }
+
+  number = visits.open(edit state, "v", stamp("ann"))
+  report = tasks.isolated(limits: tasks.Limits { memory: 256 << 10 }, () => {
+    report_reply(state, Reading { view: "v", reader: "ann" }, number, WantedReport { since: none })
+  })
+
+  expect report.changes[0].cause is :record_created(cause_json.Edit { by: "bo", .. })
 }
