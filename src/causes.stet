@@ -1,13 +1,11 @@
 // Finding the edit or the date that's responsible for a change in a report. It's the last step of
 // the timeline that made a difference to it.
-part proofs/causes
-
 import ./history
 import ./invariants
 import ./membership { Point, Reading, group_then, row_then }
 import ./reports { Change }
 import ./state { State }
-import ./timeline { Step, is_real, is_timeline, nothing_happens, steps_between }
+import ./timeline { Step, are_last_steps, nothing_happens }
 
 // An arrival or a departure is about whether the record matches, so a later change of group doesn't
 // take the blame for it. A move is about the record's group, even while it doesn't match.
@@ -48,18 +46,30 @@ pub spec fn is_cause(
 ) -> Bool {
   opaque
 
-  steps = steps_between(state, reading.view, change.row.id, from, to)
-  is_real(state, reading.view, change.row.id, cause)
-    and from.revision <= cause.before.revision
-    and cause.after.revision <= to.revision
+  cause.after.revision <= to.revision
     and differs(state, reading, change, cause.before, to)
     and not differs(state, reading, change, cause.after, to)
-    and is_timeline(state, reading.view, change.row.id, from, to, steps)
-    and any i, step in steps {
-      step == cause and every j in (i + 1)..steps.size {
-        not differs(state, reading, change, steps[j].before, steps[j].after)
-      }
+    and any later: Later {
+      timeline.is_real(state, reading.view, change.row.id, from, cause)
+        and nothing_happens(state, reading.view, change.row.id, cause.after, later.start)
+        and makes_no_difference(state, reading, change, from, to, later)
     }
+}
+
+// Every step from `start` to the later visit, newest first.
+spec data Later { start: Point, steps: List<Step> }
+
+spec fn makes_no_difference(
+  state: State,
+  reading: Reading,
+  change: Change,
+  from: Point,
+  to: Point,
+  later: Later,
+) -> Bool {
+  later.start == timeline.reached(to, later.steps, later.steps.size)
+    and are_last_steps(state, reading.view, change.row.id, from, to, later.steps)
+    and every step in later.steps { not differs(state, reading, change, step.before, step.after) }
 }
 
 // Returns none only if the state isn't valid.
@@ -73,16 +83,33 @@ pub fn cause_of(state: State, reading: Reading, change: Change, from: Point, to:
     result is some(cause) and is_cause(state, reading, change, from, to, cause)
   }
 
-  steps = steps_between(state, reading.view, change.row.id, from, to)
-  found = steps.find_last_where(step => makes_difference(state, reading, change, step))
-  proof if invariants.is_valid(state) {
-    if found is some(at) {
-      stays_the_same(state, reading, change, from, to, steps, at + 1)
-      is_between(state, reading.view, change.row.id, from, to, steps, at)
-    } else {
-      stays_the_same(state, reading, change, from, to, steps, 0)
+  var point = to
+  spec var later = Later { start: to, steps: [] }
+  loop {
+    // Nothing after `point` has made a difference.
+    invariant if invariants.is_valid(state) {
+      from.revision <= point.revision <= to.revision
+        and point == later.start
+        and makes_no_difference(state, reading, change, from, to, later)
+        and not differs(state, reading, change, point, to)
     }
-  }
 
-  steps[try found]
+    last = timeline.last_step(state, reading.view, change.row.id, from, point)
+    proof if invariants.is_valid(state) {
+      nothing_differs(state, reading, change, last?.after else from, point)
+    }
+
+    step = try last
+    if makes_difference(state, reading, change, step) { return step }
+    point = step.before
+    spec later = Later { start: point, steps: later.steps + [step] }
+  }
+}
+
+proof fn nothing_differs(state: State, reading: Reading, change: Change, from: Point, to: Point) {
+  require nothing_happens(state, reading.view, change.row.id, from, to)
+  claim not differs(state, reading, change, from, to)
+
+  history.quiet_keeps_latest(state.record_versions, change.row.id, from.revision, to.revision)
+  history.quiet_keeps_latest(state.definitions, reading.view, from.revision, to.revision)
 }

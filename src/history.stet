@@ -74,28 +74,6 @@ pub fn version_at<T: Copy + Owned>(
   none
 }
 
-// Returns the revision and the stamp of each version that came after `from`, up to and including
-// `to`.
-pub fn stamps_between<T: Copy + Owned>(
-  history: History<T>,
-  id: Str,
-  from: Int,
-  to: Int,
-) -> List<(Int, Stamp)> {
-  claim result.all_distinct(found => found.0)
-  claim every (at, stamp) in result { from < at <= to and history.row((id, at))?.stamp == stamp }
-  claim every at: Int {
-    if from < at <= to and history.row((id, at)) is not none {
-      any found in result { found.0 == at }
-    }
-  }
-
-  versions = history.all().under(id).after((id, from)).through((id, to)).to_list()
-  prove every (key, _) in versions { key.0 == id and from < key.1 <= to }
-  prove versions.all_distinct(found => found.0)
-  versions.map(((key, version)) => (key.1, version.stamp))
-}
-
 // Returns whether each version that was added since `before` names this member.
 pub fn are_edits_by<T: Copy + Owned + Equal>(
   history: History<T>,

@@ -59,7 +59,25 @@ pub fn Reading.rows_at(self, state: State, point: Point) -> List<Row> {
   }
 
   definition = views.definition_at(state, @view, point.revision)
-  state.record_ids.all().keys().filter_map(id => row_in(state, definition, @reader, point, id))
+
+  // Deleted records keep their ids, so there may be too many to copy into a list.
+  var rows = List<Row>()
+  for entry in state.record_ids.all() {
+    invariant rows.strictly_sorted((first, second) => first.id < second.id)
+    invariant every row in rows { identical(row_then(state, self, point, row.id), some(row)) }
+    invariant every id: Text {
+      if _rest.rows_left().get(id) is not none {
+        every row in rows { row.id < id }
+      } else if state.record_ids.row(id) is not none
+          and row_then(state, self, point, id) is not none {
+        lists(rows, id)
+      }
+    }
+
+    if row_in(state, definition, @reader, point, entry.key()) is some(row) { rows.push(row) }
+  }
+
+  rows
 }
 
 // Returns the rows in the view's own order.

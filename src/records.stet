@@ -5,7 +5,7 @@ import ./history { Stamp, Version }
 import ./state { State }
 import ./values { Value, Values, max_text_bytes }
 
-// Every view scans the records, so this also bounds how long a page takes.
+// Every view scans the records, so this also bounds the memory that a page takes.
 pub const max_records = 100_000
 
 // The fields to set. None empties a field.
