@@ -15,6 +15,10 @@ MAX_RECORDS = 100_000
 RECORDS = int(os.environ.get("RECORDS", MAX_RECORDS))
 TEXT_BYTES = int(os.environ.get("TEXT_BYTES", 40))
 
+# One record in 25 has these notes. They aren't ASCII, whose case is much quicker to ignore.
+NOTES = "Клиент сказал, что доставка опоздала. " * 230
+NOTED = len(range(0, RECORDS, 25))
+
 
 def start():
     settings = dict(os.environ, ADMIN_NAME="root", ADMIN_PASSWORD=PASSWORD)
@@ -28,7 +32,8 @@ def start():
 
 def call(method, path, body=None, status=None, connection=None):
     connection = connection or connect()
-    connection.request(method, path, None if body is None else json.dumps(body), headers)
+    sent = None if body is None else json.dumps(body, ensure_ascii=False).encode()
+    connection.request(method, path, sent, headers)
     response = connection.getresponse()
     reply = response.read()
     is_expected = response.status == status if status else response.status < 300
@@ -56,6 +61,7 @@ def add_records(numbers):
             "Owner": "root",
             "Due": f"2001-{n % 12 + 1:02}-{n % 28 + 1:02}",
             "Cost": n,
+            "Notes": None if n % 25 else NOTES,
         }
         call("POST", "/records", {"values": values}, connection=connection)
 
@@ -63,6 +69,7 @@ def add_records(numbers):
 def fill_list():
     for name, kind in [("Title", "text"), ("Owner", "person"), ("Due", "date"), ("Cost", "number")]:
         call("POST", "/fields", {"name": name, "kind": kind})
+    call("POST", "/fields", {"name": "Notes", "kind": "text"})
     call("POST", "/fields", {"name": "Status", "kind": "choice", "choices": ["Open", "Done"]})
     with ThreadPoolExecutor(16) as pool:
         list(pool.map(add_records, [range(i, RECORDS, 16) for i in range(16)]))
@@ -118,6 +125,15 @@ def check_largest_view():
     assert report["moved"] == RECORDS and report["changes"][0]["cause"]["type"] == "view_edited"
 
 
+def check_search_of_notes():
+    words = [f"Срочно {i}" for i in range(98)] + ["ДОСТАВКА"]
+    parts = [{"field": "Notes", "op": "contains", "value": word} for word in words]
+    view = "/views/" + call("POST", "/views", {"name": "Search", "filter": {"any": parts}})["id"]
+    open_view(view)
+    report = timed_get("a report that searches long notes", f"{open_view(view)}/changes")
+    assert report["previous_total"] == report["total"] == NOTED
+
+
 headers = {"content-type": "application/json"}
 server = start()
 try:
@@ -126,6 +142,7 @@ try:
     fill_list()
     path, page = check_ordinary_view()
     check_largest_view()
+    check_search_of_notes()
     server.kill()
     server.wait()
 
