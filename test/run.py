@@ -134,6 +134,30 @@ def check_search_of_notes():
     assert report["previous_total"] == report["total"] == NOTED
 
 
+def check_each_largest_filter():
+    """Every filter that's accepted has to be readable, with the most parts or the longest value."""
+    long, longest = "Я" * 270, "Я" * 32_000
+    misses = [
+        (99, {"field": "Owner", "op": "is_empty"}),
+        (49, {"not": {"field": "Owner", "op": "is_me"}}),
+        (49, {"not": {"field": "Owner", "op": "equal", "value": "root"}}),
+        (99, {"field": "Cost", "op": "less_than", "value": 0}),
+        (99, {"field": "Due", "op": "at_most", "value": "2000-12-31"}),
+        (99, {"field": "Due", "op": "at_least", "value": "this_week"}),
+    ]
+    for field in ["Title", "Notes"]:
+        for op in ["equal", "contains"]:
+            misses.append((99, {"field": field, "op": op, "value": long}))
+            misses.append((1, {"field": field, "op": op, "value": longest}))
+
+    for count, part in misses:
+        definition = {"name": "Nothing", "filter": {"any": [part] * count}}
+        view = "/views/" + call("POST", "/views", definition)["id"]
+        open_view(view)
+        report = timed_get(f"{count} of {str(part)[:60]}", f"{open_view(view)}/changes")
+        assert report["previous_total"] == report["total"] == 0
+
+
 headers = {"content-type": "application/json"}
 server = start()
 try:
@@ -142,6 +166,7 @@ try:
     fill_list()
     path, page = check_ordinary_view()
     check_largest_view()
+    check_each_largest_filter()
     check_search_of_notes()
     server.kill()
     server.wait()
