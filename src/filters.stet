@@ -49,35 +49,51 @@ fn Comparison.holds(self, left: Int, right: Int) -> Bool {
   }
 }
 
-fn Test.passes(self, value: Value, context: Context) -> Bool {
+// A filter that's ready to try on many records. Folding case is slow, so the text that it looks for
+// is folded once, here, and each of a record's texts is folded at most once.
+pub type Matcher { filter: Filter }
+
+pub fn Filter.matcher(self) -> Matcher { Matcher { filter: @with_case_folded() } }
+
+fn Filter.with_case_folded(self) -> Filter {
   match self {
-    :is_empty => false
-    :is_me => value is :person(person) and person.id == context.reader
-    :contains(part) => {
-      value is :text(text) and unicode.fold_simple(text).contains(unicode.fold_simple(part))
-    }
-    :compare(comparison, other) => match (value, other) {
-      (:number(left), :number(right)) => comparison.holds(left.units, right.units)
-      (:date(left), :date(right)) => comparison.holds(left.day_number(), right.day_number())
-      else => comparison is :equal and value == other
-    }
-    :compare_to_period(comparison, Period { unit, ahead }) => {
-      value is :date(date)
-        and comparison.holds(unit.number_of(date), unit.number_of(context.today) + ahead)
-    }
+    :all_of(parts) => :all_of(parts.map(part => part.with_case_folded()))
+    :any_of(parts) => :any_of(parts.map(part => part.with_case_folded()))
+    :negated(inner) => :negated(inner.with_case_folded())
+    :field(id, :contains(part)) => :field(id, :contains(unicode.fold_simple(part)))
+    :field(_, _) => self
   }
 }
 
-pub fn Filter.matches(self, record: Values, context: Context) -> Bool {
+pub fn Matcher.matches(self, record: Values, context: Context) -> Bool {
+  var folded = Map<FieldId, Text>()
+  @filter.holds(record, context, edit folded)
+}
+
+// `folded` has those of the record's texts that have been searched so far.
+fn Filter.holds(self, record: Values, context: Context, edit folded: Map<FieldId, Text>) -> Bool {
   match self {
-    :all_of(parts) => parts.all(part => part.matches(record, context))
-    :any_of(parts) => parts.any(part => part.matches(record, context))
-    :negated(inner) => not inner.matches(record, context)
+    :all_of(parts) => parts.all(part => part.holds(record, context, edit folded))
+    :any_of(parts) => parts.any(part => part.holds(record, context, edit folded))
+    :negated(inner) => not inner.holds(record, context, edit folded)
     :field(id, wanted) => {
-      if record.get(id) is some(value) {
-        wanted.passes(value, context)
-      } else {
-        wanted is :is_empty
+      value = record.get(id) else return wanted is :is_empty
+      match wanted {
+        :is_empty => false
+        :is_me => value is :person(person) and person.id == context.reader
+        :contains(part) => {
+          value is :text(text)
+            and folded.get_or_insert_by(id, () => unicode.fold_simple(text)).contains(part)
+        }
+        :compare(comparison, other) => match (value, other) {
+          (:number(left), :number(right)) => comparison.holds(left.units, right.units)
+          (:date(left), :date(right)) => comparison.holds(left.day_number(), right.day_number())
+          else => comparison is :equal and value == other
+        }
+        :compare_to_period(comparison, Period { unit, ahead }) => {
+          value is :date(date)
+            and comparison.holds(unit.number_of(date), unit.number_of(context.today) + ahead)
+        }
       }
     }
   }

@@ -2,7 +2,7 @@ import ./samples { date, person, text }
 
 fn passes(wanted: Test, value: Value, today: Str = "2027-03-03") -> Bool {
   record: Values = Map.of_pairs([(FieldId(0), value)])
-  Filter.field(0, wanted).matches(record, Context { reader: "ann", today: date(today) })
+  Filter.field(0, wanted).matcher().matches(record, Context { reader: "ann", today: date(today) })
 }
 
 expect passes(:is_me, :person(person("ann")))
@@ -51,17 +51,41 @@ test "a period has just its own days, across the ends of years" {
 
 test "an empty field passes no test but is_empty" (wanted: Test, today: Date) {
   context = Context { reader: "ann", today }
-  expect Filter.field(0, wanted).matches(Map(), context) == (wanted is :is_empty)
+  expect Filter.field(0, wanted).matcher().matches(Map(), context) == (wanted is :is_empty)
 }
 
 test "all, any and not" {
   (yes, no) = (Filter.field(0, :is_empty), Filter.field(0, :is_me))
   context = Context { reader: "ann", today: date("2027-03-03") }
   for filter in [Filter.all_of([]), :all_of([yes, yes]), :any_of([no, yes]), :negated(no)] {
-    expect filter.matches(Map(), context)
+    expect filter.matcher().matches(Map(), context)
   }
 
   for filter in [Filter.any_of([]), :all_of([yes, no]), :any_of([no, no]), :negated(yes)] {
-    expect not filter.matches(Map(), context)
+    expect not filter.matcher().matches(Map(), context)
   }
+}
+
+type SmallField = Int where 0 <= it <= 1
+type Word = Int where 0 <= it <= 3
+
+test "each part of a filter searches its own field, in either case" (
+  texts: [Word?; 2],
+  searches: List<(SmallField, Word, Bool)>,
+) {
+  (held, sought) = (["Tea", "ÉTÉ", "milk", "чай"], ["tEA", "été", "MILK", "ЧАЙ"])
+  var record = Values()
+  for field in 0..2 {
+    if texts[field] is some(word) { record[field] = text("some {held[word]}.") }
+  }
+
+  parts = searches.map(((field, word, is_wanted)) => {
+    search = Filter.field(field, :contains(sought[word]))
+    if is_wanted { search } else { :negated(search) }
+  })
+
+  answers = searches.map(((field, word, is_wanted)) => (texts[field] == word) == is_wanted)
+  context = Context { reader: "ann", today: date("2027-03-03") }
+  expect Filter.all_of(parts).matcher().matches(record, context) == answers.all(it => it)
+  expect Filter.any_of(parts).matcher().matches(record, context) == answers.any(it => it)
 }

@@ -4,7 +4,7 @@
 // always the same. Pages and reports both come from here.
 import time { Date }
 import ./definitions { Definition, Group, Row }
-import ./filters { Context }
+import ./filters { Context, Matcher }
 import ./history
 import ./invariants
 import ./records
@@ -29,7 +29,7 @@ pub spec fn row_then(state: State, reading: Reading, point: Point, id: Text) -> 
   definition = (try history.latest(state.definitions, reading.view, point.revision)).value
   values = try values_then(state, point, id)
   context = Context { reader: reading.reader, today: point.day }
-  if not definition.filter.matches(values, context) { return none }
+  if not definition.filter.matcher().matches(values, context) { return none }
   Row { id, values, group: definition.group_of(values, point.day) }
 }
 
@@ -39,9 +39,17 @@ pub spec fn group_then(state: State, reading: Reading, point: Point, id: Text) -
   definition.group_of(try values_then(state, point, id), point.day)
 }
 
-fn row_in(state: State, definition: Definition, reader: Str, point: Point, id: Str) -> Row? {
+// `matcher` is for the definition's filter.
+fn row_in(
+  state: State,
+  definition: Definition,
+  matcher: Matcher,
+  reader: Str,
+  point: Point,
+  id: Str,
+) -> Row? {
   values = try records.values_at(state, id, point.revision)
-  if not definition.filter.matches(values, Context { reader, today: point.day }) { return none }
+  if not matcher.matches(values, Context { reader, today: point.day }) { return none }
   Row { id, values, group: definition.group_of(values, point.day) }
 }
 
@@ -59,6 +67,7 @@ pub fn Reading.rows_at(self, state: State, point: Point) -> List<Row> {
   }
 
   definition = views.definition_at(state, @view, point.revision)
+  matcher = definition.filter.matcher()
 
   // Deleted records keep their ids, so there may be too many to copy into a list.
   var rows = List<Row>()
@@ -74,7 +83,9 @@ pub fn Reading.rows_at(self, state: State, point: Point) -> List<Row> {
       }
     }
 
-    if row_in(state, definition, @reader, point, entry.key()) is some(row) { rows.push(row) }
+    if row_in(state, definition, matcher, @reader, point, entry.key()) is some(row) {
+      rows.push(row)
+    }
   }
 
   rows
@@ -92,7 +103,8 @@ pub fn Reading.arranged_at(self, state: State, point: Point) -> List<Row> {
 pub fn Reading.has(self, state: State, point: Point, id: Str) -> Bool {
   claim result == (row_then(state, self, point, id) is not none)
 
-  row_in(state, views.definition_at(state, @view, point.revision), @reader, point, id) is not none
+  definition = views.definition_at(state, @view, point.revision)
+  row_in(state, definition, definition.filter.matcher(), @reader, point, id) is not none
 }
 
 pub fn Reading.group_at(self, state: State, point: Point, id: Str) -> Group? {
