@@ -58,3 +58,11 @@ test "fields and choices keep their ids when they're renamed" {
     expect listed.json_at("fields.1") == `{"id":1,"name":"Due","kind":"date"}`
   })
 }
+
+test "a field with 200 long choices is accepted from a client that escapes them" {
+  with_server(() => {
+    choices = List.filled_by(200, i => "\"{`\u044f`.repeat(60)} {i}\"").join(",")
+    body = "\{\"name\":\"Client\",\"kind\":\"choice\",\"choices\":[{choices}]}"
+    expect log_in("root").post("/fields", body).status() == 201
+  })
+}
