@@ -57,3 +57,27 @@ test "a member whose name is an e-mail address can be given a record, and find i
     }
   })
 }
+
+// A name of 80 characters, each in the longest form that JSON has. `n` is under 256.
+fn longest_name(n: Int) -> Text { "\"{`\ud83d\ude00`.repeat(79)}\\ud83d\\ude{n.hex(2)}\"" }
+
+test "the largest field and the largest record fit in a request" {
+  with_server(() => {
+    root = scenes.log_in("root")
+    for id in 0..100 {
+      (kind, count) = match id {
+        0 => ("choice", 200)
+        99 => ("text", 0)
+        else => ("choice", 1)
+      }
+
+      choices = List.filled_by(count, n => longest_name(n)).join(", ")
+      field = "\{\"name\": {longest_name(id)}, \"kind\": \"{kind}\", \"choices\": [{choices}]}"
+      expect root.post("/fields", field).status() == 201
+    }
+
+    chosen = List.filled_by(99, id => "{longest_name(id)}: {longest_name(0)}").join(", ")
+    values = "\{{chosen}, {longest_name(99)}: \"{`\u003c`.repeat(16_384)}\"}"
+    edit_record(root, add_record(root, values), values)
+  })
+}
