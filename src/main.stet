@@ -23,8 +23,13 @@ import ./state { admin_role, database }
 
 fn add_routes(edit router: http.Router<Text>) {
   accounts.add_routes(edit router)
-  field_routes.add_routes(edit router)
-  record_routes.add_routes(edit router)
+
+  // The largest record or field has to fit, even with every character escaped.
+  router.with(http.Options { max_body: 320 << 10 }, group => {
+    field_routes.add_routes(edit group)
+    record_routes.add_routes(edit group)
+  })
+
   view_routes.add_routes(edit router)
   visit_routes.add_routes(edit router)
   report_routes.add_routes(edit router)
