@@ -74,6 +74,14 @@ pub fn report_reply(
   number: Int,
   wanted: WantedReport,
 ) -> ReportResponse {
+  // A reader can have the report between any two of their visits that are kept.
+  claim if visits.is_kept(state, reading, number) {
+    start = wanted.since else (number - 1)
+    succeeds == (start < number and (start == 0 or visits.is_kept(state, reading, start)))
+  } else {
+    fails
+  }
+
   claim if succeeds {
     result.previous_total + result.arrived - result.left == result.total
   }

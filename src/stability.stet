@@ -8,6 +8,7 @@ import ./membership { Point, Reading, row_then }
 import ./report_routes { ReportResponse, WantedReport, report_reply }
 import ./state { State }
 import ./visit_routes { WantedPage, page_reply }
+import ./visits { is_kept }
 
 proof fn same_latest<T: Copy + Owned>(
   one: history.History<T>,
@@ -49,13 +50,6 @@ proof fn same_rows(one: State, other: State, reading: Reading, point: Point) {
       (a, b) => a.id < b.id,
     )
   }
-}
-
-// The reader may still see the view, and the visit is still one of those that are kept.
-spec fn is_kept(state: State, reading: Reading, number: Int) -> Bool {
-  state.views.row(reading.view) is some(view)
-    and (view.is_shared or view.owner.id == reading.reader)
-    and state.visits.row((reading.view, reading.reader, number)) is not none
 }
 
 // Once a page has been served, it's served again just as it was, for as long as its visit is kept.

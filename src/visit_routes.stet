@@ -63,6 +63,8 @@ pub fn page_reply(
   number: Int,
   wanted: WantedPage,
 ) -> RecordsResponse {
+  claim succeeds == visits.is_kept(state, reading, number)
+
   // A page has the next `limit` of the visit's rows, and `next` is where the rest begin.
   claim if succeeds {
     state.visits.row((reading.view, reading.reader, number)) is some(visit)

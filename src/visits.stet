@@ -44,12 +44,17 @@ pub fn open(edit state: State, view: Str, stamp: Stamp) -> Int {
   number
 }
 
-// A visit can only be used while its reader may still see the view.
+// The reader may still see the view, and the visit is still one of those that are kept.
+pub spec fn is_kept(state: State, reading: Reading, number: Int) -> Bool {
+  state.views.row(reading.view) is some(view)
+    and (view.is_shared or view.owner.id == reading.reader)
+    and state.visits.row((reading.view, reading.reader, number)) is not none
+}
+
 pub fn find(state: State, reading: Reading, number: Int) -> Visit {
+  claim succeeds == is_kept(state, reading, number)
   claim if succeeds {
-    state.views.row(reading.view) is some(view)
-      and (view.is_shared or view.owner.id == reading.reader)
-      and state.visits.row((reading.view, reading.reader, number)) == result
+    state.visits.row((reading.view, reading.reader, number)) == result
   }
 
   _ = views.visible(state, reading.reader, reading.view)
