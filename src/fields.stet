@@ -35,6 +35,10 @@ pub fn Field.find_choice(self, name: Str) -> Int? { find_name(@choices, name) }
 fn name_taken() -> error.Error { error.conflict("That name is in use.", code: "name_taken") }
 
 pub fn Schema.add_field(edit self, name: Name, kind: Kind) -> FieldId {
+  claim if succeeds {
+    result == old @fields.size and @fields == old @fields + [Field { name, kind }]
+  }
+
   if @find(name) is not none { fail name_taken() }
   id = FieldId.of(@fields.size)
     else fail error.conflict("There can be at most {max_fields} fields.", code: "over_quota")
@@ -44,6 +48,8 @@ pub fn Schema.add_field(edit self, name: Name, kind: Kind) -> FieldId {
 }
 
 pub fn Field.add_choice(edit self, name: Name) {
+  claim if succeeds { @choices == old @choices + [name] }
+
   if @kind is not :choice { fail error.bad_request("Only a choice field has choices.") }
   if find_name(@choices, name) is not none { fail name_taken() }
   if @choices.size >= max_choices {
@@ -61,12 +67,23 @@ fn check_rename(names: [Name], at: Int, name: Name) {
 
 pub fn Schema.rename_field(edit self, id: Int, name: Name) {
   claim @extends(old self)
+  claim if succeeds {
+    @fields.size == old @fields.size and every at, was in old @fields {
+      @fields[at] == if at == id { Field { ..was, name } } else { was }
+    }
+  }
 
   check_rename(@fields.map(field => field.name), id, name)
   @fields[id].name = name
 }
 
 pub fn Field.rename_choice(edit self, choice: Int, name: Name) {
+  claim if succeeds {
+    @choices.size == old @choices.size and every at, was in old @choices {
+      @choices[at] == if at == choice { name } else { was }
+    }
+  }
+
   check_rename(@choices, choice, name)
   @choices[choice] = name
 }
