@@ -121,3 +121,19 @@ test "when a view is shared again, its readers carry on, and a report may blame 
     expect report.is_time_near("changes.0.cause.at", -1h) and not report.contains("Secret")
   })
 }
+
+// NOTES.md asks the owner about this.
+test "when a view is shared again, the causes can show which records it matched while private" {
+  with_server(() => {
+    (ann, bo) = set_up_team()
+    _ = (add_record(bo, `{"Title":"a"}`), add_record(bo, `{"Title":"b"}`))
+    view = add_view(ann, `{"name":"Nothing","is_shared":true,"filter":{"any":[]}}`)
+    _ = visit(bo, view)
+    expect ann.put(view, secret_plans).status() == 200
+    scenarios.wait(1h)
+    expect ann.put(view, `{"name":"Everything","is_shared":true}`).status() == 200
+    report = bo.get("{visit(bo, view)}/changes")
+    expect report.is_time_near("changes.0.cause.at", 0s)
+    expect report.is_time_near("changes.1.cause.at", -1h)
+  })
+}
