@@ -1,5 +1,6 @@
 // Finding the edit or the date that's responsible for a change in a report. It's the last step of
 // the timeline that made a difference to it.
+import ./definitions { Group }
 import ./history
 import ./invariants
 import ./membership { Point, Reading, group_then, row_then }
@@ -24,13 +25,13 @@ pub spec fn differs(
   }
 }
 
-fn makes_difference(state: State, reading: Reading, change: Change, step: Step) -> Bool {
-  claim result == differs(state, reading, change, step.before, step.after)
+// The part of a record's place in a view that a change is about.
+type Standing = listed(Bool) | grouped(Group?)
 
-  id = change.row.id
+fn standing_at(state: State, reading: Reading, change: Change, point: Point) -> Standing {
   match change.kind {
-    :arrived | :left => reading.has(state, step.before, id) != reading.has(state, step.after, id)
-    :moved(_) => reading.group_at(state, step.before, id) != reading.group_at(state, step.after, id)
+    :arrived | :left => :listed(reading.has(state, point, change.row.id))
+    :moved(_) => :grouped(reading.group_at(state, point, change.row.id))
   }
 }
 
@@ -83,6 +84,7 @@ pub fn cause_of(state: State, reading: Reading, change: Change, from: Point, to:
     result is some(cause) and is_cause(state, reading, change, from, to, cause)
   }
 
+  outcome = standing_at(state, reading, change, to)
   var point = to
   spec var later = Later { start: to, steps: [] }
   loop {
@@ -100,7 +102,7 @@ pub fn cause_of(state: State, reading: Reading, change: Change, from: Point, to:
     }
 
     step = try last
-    if makes_difference(state, reading, change, step) { return step }
+    if standing_at(state, reading, change, step.before) != outcome { return step }
     point = step.before
     spec later = Later { start: point, steps: later.steps + [step] }
   }
