@@ -3,11 +3,12 @@
 ## Open questions
 SPEC.md is a short brief. These are the readings that the program follows.
 
+- **How long is history kept, and how much may one member add?** For good, and any amount. Each edit saves a whole copy, so 13,000 one-number edits of a record with 16 KiB of text take about 220 MB, and 7,000 choices that are added one at a time take 1.5 GB. Once memory is full nobody can edit or open a view, and deleting records frees nothing. The alternatives are to let visits expire and drop the versions that none needs, to save only what changed, or to give each member a quota.
 - **What counts as looking?** Opening a view does, whether or not the reader fetches its report. So that a lost reply loses no news, visits are numbered, and a report can start from any earlier visit that's kept.
 - **Whose week is "this week"?** The whole list has one time zone, and weeks run from Monday to Sunday.
 - **What if the view itself was edited?** The brief names only edits and dates as causes. An edit of the view's definition is reported as a cause too, so that the reports still add up.
 - **Which of several edits is responsible?** The last one that made the difference.
-- **What if a private view is shared again?** Its readers get their visits back, and a report covers the time when it was private. So it can blame an edit of the view that was made then, and show who made it and when, though never the definition itself.
+- **What if a private view is shared again?** Its readers get their visits back, and a report covers the time when it was private. So it can blame an edit of the view that was made then, and show who made it and when. It never shows that definition, but the causes can tell a reader which of the reported records it matched, which is at odds with rule 5. The alternatives are to delete other readers' visits when a view becomes private, so that they start again, or to blame the edit that shared it again.
 - **Who may join?** Everyone who's signed in sees the whole list, so only an administrator adds members.
 
 ## Rules that must always hold
@@ -34,4 +35,5 @@ SPEC.md is a short brief. These are the readings that the program follows.
 - A visit that's no longer kept gets 410, and so does a report that starts from it.
 - A view is private until it's shared, even from administrators. While it's private, other readers' visits get 404, and deleting it deletes them.
 - An administrator can't change their own access. Accounts are disabled, and never renamed or removed. A disabled member's shared views stay, and records can still name them.
+- A member's name may be an e-mail address, which nobody checks.
 - An administrator chooses a new member's first password, and so can log in as them until they change it.

@@ -75,11 +75,15 @@ A date can also be compared with `today`, `this_week` or `this_month`, with an o
 
 **A cause's** `type` is `record_created`, `record_edited`, `record_deleted` or `view_edited`, with `by` and `at`, or `date_changed`, with the `date` that began. On a first visit everything arrives, with the cause `first_visit`.
 
-**Limits.** 100,000 records, with 16 KiB of text each; 100 fields, with 200 choices each; 200 views for each member, with 100 filter parts, 16 levels and 5 sort terms each; and the last 100 visits of each reader to each view. Numbers are under 10^14, with up to four decimal places. Each page scans the list, which takes about 0.2 s at 100,000 records. Every version of every record is kept in memory, and writes get 507 when that's nearly full.
+**Limits.** 100,000 records, with 16 KiB of text each; 100 fields, with 200 choices each; 200 views for each member, with 100 filter parts, 16 levels and 5 sort terms each; and the last 100 visits of each reader to each view. Numbers are under 10^14, with up to four decimal places. A request's body may have 64 KiB, or 320 KiB for a field or a record.
+
+**Time.** Each page scans the list, which takes about 0.2 s at 100,000 records, and a second more for each million that have been deleted. A report scans it twice. `contains` adds about a second for each 200 MB of text that isn't ASCII, and less for ASCII. A report also goes back through the edits and days since each change's cause. A request gets 504 after 30 s, so if a view or a record has had tens of thousands of edits, ask for a smaller `limit`. When many slow reads run at once, others may get 429.
+
+**Memory.** Each edit saves a whole copy of the record, or of all the fields, in memory, and no copy is ever removed. When memory is nearly full, members' writes get 507, including deleting a record and opening a view. Restart with a larger `STET_MEMORY` to go on.
 
 ## What's proved and what's tested
 
-The proofs take the server library's store and sign-in on trust, and are about calls that return, so they don't rule out a panic or a timeout.
+The proofs take the server library's store and sign-in on trust, and are about calls that return, so they don't rule out a panic, a timeout or running out of memory.
 
 **Saved data** (src/state.stet). These are proved for every route, and are also checked at each change:
 - No route changes a saved version of a record or of the fields, or adds one in the past. The same goes for a view's definitions until the view is deleted.
@@ -91,13 +95,14 @@ It's also proved that a new store has the facts in src/invariants.stet, such as 
 
 **A visit's records** (src/membership.stet, src/visit_routes.stet, src/stability.stet). Proved:
 - A visit lists a record exactly when the view's filter at that time matched the record's values at that time, for that reader and day. It lists each once, and sorting neither adds nor loses one.
-- A page has the next `limit` of those records, and the right `total`. Following `next` gives each record once.
+- A page is never refused while its visit is kept and the reader may see the view. It has the next `limit` of those records, and the right `total`. Following `next` gives each record once.
 - Once a page has been served, it's served again just as it was, whatever is saved meanwhile, for as long as the visit is kept and the reader may see the view. That covers its records, their order, their values and the fields' names.
-- Renaming a field or a choice leaves every view with the same records, in the same groups and order.
+- Saving new names for the fields and choices leaves every view with the same records, in the same groups and order. The functions that add or rename one leave the others in their places (src/fields.stet).
 
 These proofs use the code's own filters, groups and sorts. What each of those means is only tested.
 
 **Reports** (src/reports.stet, src/causes.stet, src/report_routes.stet, src/stability.stet). Proved:
+- A report between two visits that are kept is never refused while the reader may see the view.
 - The earlier visit's records, plus the arrivals, minus the departures, are exactly the later visit's. Each change is real, no record is reported twice, and no change of group is missed.
 - A reply counts all of those changes, so `previous_total + arrived - left = total`. Its pages give each change once, and have the same counts and changes whenever they're read.
 - Every change since an earlier visit has a cause. It's a saved edit of that record or that view, or a midnight, between the two visits. It made the difference, and no edit or midnight after it did. If the clock was set back, the days between two edits are counted straight from one's day to the other's.
@@ -110,11 +115,12 @@ Only tested: whether a record's edit is called a creation, an edit or a deletion
 - `GET /views` lists only your own views and shared ones.
 - Whoever may see a view can open it, and its owner can replace it.
 
-Only tested, by playing a scene with and without the secret and comparing what others are sent: that no other reply shows that a private view was created, edited or visited, whether a shared one was made private or deleted, or that someone else looked at a shared one. Nothing checks how long a reply takes.
+Only tested, by playing a scene with and without the secret and comparing what others are sent: that no other reply shows that a view was created, edited or visited for as long as it stays private, whether a shared one was made private or deleted, or that someone else looked at a shared one. Nothing checks how long a reply takes. Once a view is shared again, its reports can show something of its private time (NOTES.md).
 
 **Also only tested:**
 - That each handler passes on the real caller, reads its request correctly, saves the values that were sent, and writes the right JSON for values and groups.
 - Which day it is in the time zone.
 - Accounts, races, crashes and disk faults.
+- That a read's memory doesn't grow with the history (src/long_history.tests), and that the largest filters are read in time.
 
 src/main.tests compares pages, reports and causes with an independent model, and test/run.py runs the built server with a full list.
