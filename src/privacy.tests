@@ -122,7 +122,7 @@ test "when a view is shared again, its readers carry on, and a report may blame 
   })
 }
 
-// NOTES.md asks the owner about this.
+// Sharing a view again shares its past.
 test "when a view is shared again, the causes can show which records it matched while private" {
   with_server(() => {
     (ann, bo) = set_up_team()
