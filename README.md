@@ -53,9 +53,11 @@ All but `/login` and `/healthz` need a token. An error is `{"error", "message"}`
 | `POST /views`, `PUT /views/:id` | `name`, and optionally `is_shared`, `filter`, `group`, `sort` |
 | `GET /views` (paged), `GET /views/:id`, `DELETE /views/:id` | Your own views, and those that are shared |
 | `POST /views/:id/visits` | Opens the view, and returns the visit's `number` |
-| `GET /views/:id/visits` | Your visits, newest first |
+| `GET /views/:id/visits` | Your `visits`, newest first, and your `mark`, or null |
 | `GET /views/:id/visits/:number/records` (paged) | The view as it stood at that visit |
 | `GET /views/:id/visits/:number/changes` (paged) | What changed since your visit before, or since visit `?since=N` |
+| `PUT /views/:id/mark` | `visit`, the number of a visit that's kept. It says that you've read the view as it stood then, and returns your `mark`, which only moves forward |
+| `DELETE /views/:id/mark` | Stops following the view |
 
 A paged route takes `?limit=` (50, at most 200) and `?from=`, which is the `next` of the page before.
 

@@ -72,6 +72,7 @@ fn set_up_customer(name: Str) -> Customer {
     scenes.add_record(member, "\{\"Title\":\"{name}\",\"Owner\":\"{name}\",\"Due\":\"2027-03-02\"}")
   view = scenes.add_view(member, "\{\"name\":\"{name}\"}")
   _ = scenes.visit(member, view)
+  expect scenes.mark(member, view, 1).status() == 200
   scenes.edit_record(member, record, `{"Status":"Open","Cost":2}`)
   expect member.put(view, scenes.my_week).status() == 200
   expect member.get("{scenes.visit(member, view)}/changes").status() == 200

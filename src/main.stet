@@ -13,6 +13,7 @@ import server/saved_state
 import ./accounts
 import ./calendar
 import ./field_routes
+import ./mark_routes
 import ./privacy
 import ./record_routes
 import ./report_routes
@@ -33,6 +34,7 @@ fn add_routes(edit router: http.Router<Text>) {
   view_routes.add_routes(edit router)
   visit_routes.add_routes(edit router)
   report_routes.add_routes(edit router)
+  mark_routes.add_routes(edit router)
   router.health("/healthz", () => true)
 }
 

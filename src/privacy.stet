@@ -1,6 +1,7 @@
 // Proves that a private view can't be told from one that doesn't exist. Nothing calls this code.
 import error
 import ./history { Stamp }
+import ./marks
 import ./membership { Reading }
 import ./report_routes { WantedReport }
 import ./state { State }
@@ -18,6 +19,8 @@ pub type Ask =
   | list_visits
   | page(Int, WantedPage)
   | report(Int, WantedReport)
+  | mark(Int)
+  | delete_mark
 
 // Makes the call that the route's handler does.
 fn carry_out(edit state: State, view: Str, stamp: Stamp, ask: Ask) {
@@ -27,9 +30,11 @@ fn carry_out(edit state: State, view: Str, stamp: Stamp, ask: Ask) {
     :replace(draft) => views.update(edit state, view, stamp, draft)
     :delete => views.delete(edit state, reading.reader, view)
     :open => _ = visits.open(edit state, view, stamp)
-    :list_visits => _ = visits.list(state, reading)
+    :list_visits => _ = visit_routes.list_reply(state, reading)
     :page(number, wanted) => _ = visit_routes.page_reply(state, reading, number, wanted)
     :report(number, wanted) => _ = report_routes.report_reply(state, reading, number, wanted)
+    :mark(number) => _ = marks.advance(edit state, reading, number)
+    :delete_mark => marks.delete(edit state, reading)
   }
 }
 
@@ -40,7 +45,7 @@ fn refusal_of(edit state: State, view: Str, stamp: Stamp, ask: Ask) -> error.Err
 
 // Whatever is asked of someone else's private view is refused, and the refusal is just what it
 // would be in any other state that had no such view. So it doesn't depend on the view's name,
-// definitions or visits, even the asker's own from when it was shared.
+// definitions, visits or marks, even the asker's own from when it was shared.
 pub fn private_view_seems_not_to_exist(
   edit state: State,
   edit other: State,

@@ -60,6 +60,10 @@ pub fn visit(client: TestClient, view: Str) -> Text {
   "{view}/visits/{client.post("{view}/visits", "").int_at("number")}"
 }
 
+pub fn mark(client: TestClient, view: Str, number: Int) -> scenarios.Reply {
+  client.put("{view}/mark", "\{\"visit\":{number}}")
+}
+
 // Returns the titles of a page's records.
 pub fn titles(page: scenarios.Reply) -> Text {
   List

@@ -27,6 +27,9 @@ pub type State {
   pub views: store.Table<Text, View, store.InMemory, ViewIndexes> = store.Table(),
   pub definitions: History<Frozen<Definition>> = store.Table(),       // by view
   pub visits: store.Table<(Text, Text, Int), Visit> = store.Table(),  // by view, reader and number
+
+  // The number of the visit that's marked as read, by view and reader.
+  pub marks: store.Table<(Text, Text), Int> = store.Table(),
 }
 
 pub State is store.Tables
@@ -88,6 +91,7 @@ pub State is saved_state.Stored {
       views,
       definitions,
       visits,
+      marks,
     } = after
 
     // A row is only ever added, under a new revision. A view's definitions go when it does.
@@ -151,6 +155,22 @@ pub State is saved_state.Stored {
 
     kept_is_of_now = tx.keeps_rule("a new visit is of the list as it stands now", is_of_now)
     proved require kept_is_of_now
+
+    marks_are_own = marks.all_changes(before.marks, ((view, reader), _, now) => {
+      reader == tx.user_id or (now is none and not views.has(view))
+    })
+
+    kept_marks_are_own = tx.keeps_rule("only its reader changes a mark", marks_are_own)
+    proved require kept_marks_are_own
+
+    marks_advance = marks.all_changes(before.marks, ((view, reader), was, now) => {
+      mark = now else return true
+      (was else mark) <= mark and visits.has((view, reader, mark))
+    })
+
+    kept_marks_advance =
+      tx.keeps_rule("a mark only moves forward, to a visit that's kept", marks_advance)
+    proved require kept_marks_advance
 
     by_admin = schemas.all_changes(before.schemas, (_, _, _) => tx.role >= admin_role)
     kept_by_admin = tx.keeps_rule("only an administrator changes the fields", by_admin)

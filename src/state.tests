@@ -21,9 +21,21 @@ fn sample() -> State {
   state
 }
 
+// Bo has three visits, and has marked the second.
+fn marked() -> State {
+  var state = sample()
+  _ = visits.open(edit state, "v1", stamp("bo"))
+  state.marks.put(("v1", "bo"), 2)
+  _ = visits.open(edit state, "v1", stamp("bo"))
+  state
+}
+
 // Returns the name of the rule that stops `user` from making this edit to the sample, if any does.
 fn broken_by(user: Str, make_edit: fn(edit State) fails error.Error) -> Text? {
-  before = sample()
+  broken_from(sample(), user, make_edit)
+}
+
+fn broken_from(before: State, user: Str, make_edit: fn(edit State) fails error.Error) -> Text? {
   role = if user == "root" { admin_role } else { 0 }
   var after = copy before, tx = saved_state.fake_tx(user, stamp(user).at, role)
   make_edit(edit after)
@@ -130,12 +142,29 @@ test "a new visit is of the list as it stands now" {
     == "a new visit is of the list as it stands now"
 }
 
-test "a view's visits and definitions are deleted with it, and no other view's" {
+test "only its reader changes a mark" {
+  rule = "only its reader changes a mark"
+  expect broken_by("bo", state => state.marks.put(("v1", "bo"), 1)) is none
+  expect broken_by("ann", state => state.marks.put(("v1", "bo"), 1)) == rule
+  expect broken_from(marked(), "bo", state => state.marks.remove(("v1", "bo"))) is none
+  expect broken_from(marked(), "ann", state => state.marks.remove(("v1", "bo"))) == rule
+  expect broken_from(marked(), "ann", state => views.delete(edit state, "ann", "v1")) is none
+}
+
+test "a mark only moves forward, to a visit that's kept" {
+  expect broken_from(marked(), "bo", state => state.marks.put(("v1", "bo"), 3)) is none
+  expect broken_from(marked(), "bo", state => state.marks.put(("v1", "bo"), each(1, 4)))
+    == "a mark only moves forward, to a visit that's kept"
+}
+
+test "a view's visits, marks and definitions are deleted with it, and no other view's" {
   var state = sample()
   draft = views.Draft { name: "Other", is_shared: true, definition: Definition {} }
   views.create(edit state, "v10", stamp("ann"), draft)
   _ = visits.open(edit state, "v10", stamp("bo"))
+  for view in ["v1", "v10"] { state.marks.put((view, "bo"), 1) }
   views.delete(edit state, "ann", "v1")
+  expect state.marks.all().keys() == [("v10", "bo")]
   expect state.visits.all().keys() == [("v10", "bo", 1)]
   expect state.definitions.all().keys() == [("v10", 4)]
 }

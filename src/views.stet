@@ -73,4 +73,5 @@ pub fn delete(edit state: State, member: Str, id: Str) {
   state.views.remove(id)
   _ = state.definitions.remove_range(:under(id))
   _ = state.visits.remove_range(:under(id))
+  _ = state.marks.remove_range(:under(id))
 }

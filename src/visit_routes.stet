@@ -6,6 +6,7 @@ import server/verbs { Verbs }
 import ./accounts
 import ./definitions { Row }
 import ./fields { Schema }
+import ./marks
 import ./membership { Reading }
 import ./paging { PageSize }
 import ./row_json { ShownRow }
@@ -22,7 +23,8 @@ pub fn add_routes(edit router: http.Router<Text>) {
 }
 
 data VisitResponse is Json { number: Int, opened_at: Moment, date: Date }
-data VisitsResponse is Json { visits: List<VisitResponse> }
+data VisitsResponse { visits: List<VisitResponse>, mark: Int? }
+VisitsResponse is Json { writes_null = true }
 
 fn show_visit(number: Int, visit: Visit) -> VisitResponse {
   VisitResponse { number, opened_at: visit.opened_at, date: visit.point.day }
@@ -37,8 +39,14 @@ fn open(caller: SignedIn<Text>, request: Request, id: Str) -> Response {
 }
 
 fn list(caller: SignedIn<Text>, id: Str) -> VisitsResponse {
-  kept = visits.list(database.state(), Reading { view: id, reader: caller.id })
-  VisitsResponse { visits: kept.map(((number, visit)) => show_visit(number, visit)) }
+  list_reply(database.state(), Reading { view: id, reader: caller.id })
+}
+
+pub fn list_reply(state: State, reading: Reading) -> VisitsResponse {
+  VisitsResponse {
+    visits: visits.list(state, reading).map(((number, visit)) => show_visit(number, visit)),
+    mark: marks.find(state, reading),
+  }
 }
 
 pub data WantedPage is http.Query { from: Size = 0, limit: PageSize = 50 }
