@@ -55,7 +55,7 @@ All but `/login` and `/healthz` need a token. An error is `{"error", "message"}`
 | `POST /views/:id/visits` | Opens the view, and returns the visit's `number` |
 | `GET /views/:id/visits` | Your `visits`, newest first, and your `mark`, or null |
 | `GET /views/:id/visits/:number/records` (paged) | The view as it stood at that visit |
-| `GET /views/:id/visits/:number/changes` (paged) | What changed since your visit before, or since visit `?since=N` |
+| `GET /views/:id/visits/:number/changes` (paged) | What changed since the mark that you had when you opened it, or if you had none, since your visit before. `?since=N` starts from visit N instead |
 | `PUT /views/:id/mark` | `visit`, the number of a visit that's kept. It says that you've read the view as it stood then, and returns your `mark`, which only moves forward |
 | `DELETE /views/:id/mark` | Stops following the view |
 
@@ -77,7 +77,7 @@ A date can also be compared with `today`, `this_week` or `this_month`, with an o
 
 **A cause's** `type` is `record_created`, `record_edited`, `record_deleted` or `view_edited`, with `by` and `at`, or `date_changed`, with the `date` that began. On a first visit everything arrives, with the cause `first_visit`.
 
-**Limits.** 100,000 records, with 16 KiB of text each; 100 fields, with 200 choices each; 200 views for each member, with 100 filter parts, 16 levels and 5 sort terms each; and the last 100 visits of each reader to each view. Numbers are under 10^14, with up to four decimal places. A request's body may have 64 KiB, or 320 KiB for a field or a record.
+**Limits.** 100,000 records, with 16 KiB of text each; 100 fields, with 200 choices each; 200 views for each member, with 100 filter parts, 16 levels and 5 sort terms each; and the last 100 visits of each reader to each view, along with any that was the mark when one of those was opened. Numbers are under 10^14, with up to four decimal places. A request's body may have 64 KiB, or 320 KiB for a field or a record.
 
 **Time.** Each page scans the list, which takes about 0.2 s at 100,000 records, and a second more for each million that have been deleted. A report scans it twice. `contains` adds about a second for each 200 MB of text that isn't ASCII, and less for ASCII. A report also goes back through the edits and days since each change's cause. A request gets 504 after 30 s, so if a view or a record has had tens of thousands of edits, ask for a smaller `limit`. When many slow reads run at once, others may get 429.
 

@@ -75,8 +75,9 @@ pub fn report_reply(
   wanted: WantedReport,
 ) -> ReportResponse {
   // A reader can have the report between any two of their visits that are kept.
-  claim if visits.is_kept(state, reading, number) {
-    start = wanted.since else (number - 1)
+  claim if visits.is_kept(state, reading, number)
+      and state.visits.row((reading.view, reading.reader, number)) is some(later) {
+    start = wanted.since else later.mark else (number - 1)
     succeeds == (start < number and (start == 0 or visits.is_kept(state, reading, start)))
   } else {
     fails
@@ -88,8 +89,8 @@ pub fn report_reply(
 
   // It's a page of the comparison of the two visits that were asked for, and counts all of it.
   claim if succeeds {
-    result.since == (wanted.since else (number - 1))
-      and state.visits.row((reading.view, reading.reader, number)) is some(later)
+    state.visits.row((reading.view, reading.reader, number)) is some(later)
+      and result.since == (wanted.since else later.mark else (number - 1))
       and if result.since == 0 {
         shows(result, wanted, [], reading.rows_at(state, later.point))
       } else {
@@ -117,8 +118,9 @@ pub fn report_reply(
     }
   }
 
-  now = visits.find(state, reading, number).point
-  since = wanted.since else (number - 1)
+  visit = visits.find(state, reading, number)
+  now = visit.point
+  since = wanted.since else visit.mark else (number - 1)
   if since >= number {
     fail error.with_field(error.bad_request("must be an earlier visit"), "since")
   }

@@ -2,7 +2,7 @@ import tasks
 import server/scenarios { Reply, day, wait }
 import ./samples { stamp }
 import ./scenes {
-  add_record, add_view, edit_record, log_in, my_week, set_up_team, visit, with_server,
+  add_record, add_view, edit_record, log_in, mark, my_week, set_up_team, visit, with_server,
 }
 import ./views
 import ./records
@@ -132,6 +132,31 @@ test "a reader who missed a report asks for everything since an earlier visit" {
     expect summary(ann.get("{changes}?since=1")) == "b arrived, c arrived"
     expect summary(ann.get("{changes}?since=0")) == "a arrived, b arrived, c arrived"
     for since in [-1, 3] { expect ann.get("{changes}?since={since}").status() == 400 }
+  })
+}
+
+test "a report starts from the mark that its visit was opened with, whatever becomes of the mark" {
+  with_server(() => {
+    (ann, _) = set_up_team()
+    view = add_view(ann, my_week)
+    for title in ["a", "b", "c"] {
+      _ = add_task(ann, title, "2027-03-03")
+      _ = visit(ann, view)
+      expect mark(ann, view, 1).status() == 200
+    }
+
+    changes = "{view}/visits/3/changes"
+    expect summary(ann.get(changes)) == "b arrived, c arrived"
+    expect summary(ann.get("{changes}?since=2")) == "c arrived"
+    expect summary(ann.get("{changes}?since=0")) == "a arrived, b arrived, c arrived"
+
+    paths = ["1/changes", "2/changes", "3/changes", "1/records", "3/records"]
+    before = paths.map(path => ann.get("{view}/visits/{path}").body)
+    expect mark(ann, view, 2).status() == 200
+    expect paths.map(path => ann.get("{view}/visits/{path}").body) == before
+    expect ann.delete("{view}/mark").status() == 204
+    expect paths.map(path => ann.get("{view}/visits/{path}").body) == before
+    expect ann.get("{visit(ann, view)}/changes").int_at("since") == 3
   })
 }
 

@@ -9,9 +9,10 @@ import ./definitions { Definition }
 import ./fields { Schema }
 import ./history { History }
 import ./invariants
+import ./membership { Reading }
 import ./values { Values }
 import ./views { View }
-import ./visits { Visit, kept_visits }
+import ./visits { Visit, is_needed }
 
 pub const admin_role = 1
 
@@ -140,10 +141,10 @@ pub State is saved_state.Stored {
     visits_last = visits.all_changes(before.visits, ((view, reader, number), _, now) => {
       now is not none
         or not views.has(view)
-        or (number.checked_add(kept_visits) is some(newer) and visits.has((view, reader, newer)))
+        or not is_needed(after, Reading { view, reader }, number)
     })
 
-    kept_visits_last = tx.keeps_rule("a visit is kept until newer ones take its place", visits_last)
+    kept_visits_last = tx.keeps_rule("a visit is kept for as long as it's needed", visits_last)
     proved require kept_visits_last
 
     // A visit at a later revision would change under its reader, and one at an earlier revision or
@@ -171,6 +172,14 @@ pub State is saved_state.Stored {
     kept_marks_advance =
       tx.keeps_rule("a mark only moves forward, to a visit that's kept", marks_advance)
     proved require kept_marks_advance
+
+    has_its_mark = visits.all_changes(before.visits, ((view, reader, _), _, saved) => {
+      visit = saved else return true
+      visit.mark == before.marks.get((view, reader)) and visit.mark == marks.get((view, reader))
+    })
+
+    kept_has_its_mark = tx.keeps_rule("a new visit has the mark, and doesn't move it", has_its_mark)
+    proved require kept_has_its_mark
 
     by_admin = schemas.all_changes(before.schemas, (_, _, _) => tx.role >= admin_role)
     kept_by_admin = tx.keeps_rule("only an administrator changes the fields", by_admin)

@@ -118,8 +118,8 @@ test "only its reader adds or drops a visit, and nobody changes one" {
   }) == rule
 }
 
-test "a visit is kept until newer ones take its place" {
-  rule = "a visit is kept until newer ones take its place"
+test "a visit is kept for as long as it's needed" {
+  rule = "a visit is kept for as long as it's needed"
   expect broken_by("bo", state => state.visits.remove(("v1", "bo", 1))) == rule
   for (newer, broken) in [(100, some(rule)), (101, none)] {
     expect broken_by("bo", state => {
@@ -127,6 +127,32 @@ test "a visit is kept until newer ones take its place" {
       state.visits.remove(("v1", "bo", 1))
     }) == broken
   }
+}
+
+test "an old visit is needed while a recent one has it as its mark" {
+  var state = marked()
+  for _ in 4..=200 { _ = visits.open(edit state, "v1", stamp("bo")) }
+  state.marks.remove(("v1", "bo"))
+  for _ in 201..=299 { _ = visits.open(edit state, "v1", stamp("bo")) }
+  expect broken_from(state, "bo", after => after.visits.remove(("v1", "bo", 2)))
+    == "a visit is kept for as long as it's needed"
+  expect broken_from(state, "bo", after => {
+    _ = visits.open(edit after, "v1", stamp("bo"))
+    expect not after.visits.has(("v1", "bo", 2))
+  }) is none
+}
+
+test "a new visit has the mark, and doesn't move it" {
+  rule = "a new visit has the mark, and doesn't move it"
+  third = error.found(marked().visits.get(("v1", "bo", 3)))
+  expect broken_from(marked(), "bo", state => state.visits.insert(("v1", "bo", 4), third)) is none
+  expect broken_from(marked(), "bo", state => {
+    state.visits.insert(("v1", "bo", 4), Visit { ..third, mark: each(none, some(3)) })
+  }) == rule
+
+  expect broken_from(marked(), "bo", state => {
+    state.marks.put(("v1", "bo"), visits.open(edit state, "v1", stamp("bo")))
+  }) == rule
 }
 
 test "a new visit is of the list as it stands now" {

@@ -6,10 +6,12 @@ import ./membership { Point, Reading }
 import ./state { State }
 import ./views
 
-// For each reader of each view.
-pub const kept_visits = 100
+// How many of a reader's visits to a view count as recent.
+pub const recent_visits = 100
 
-pub data Visit { point: Point, opened_at: Moment }
+// `mark` is the reader's mark when they opened it. It's saved so that the visit's report stays the
+// same when the mark moves.
+pub data Visit { point: Point, opened_at: Moment, mark: Int? = none }
 
 // Visits are numbered from 1, so this is 0 for a reader who has never opened the view.
 fn last_number(state: State, reading: Reading) -> Int {
@@ -22,6 +24,23 @@ fn last_number(state: State, reading: Reading) -> Int {
   }
 
   0
+}
+
+// A visit is needed while it's recent, or a recent one was opened while it was the mark.
+pub fn is_needed(state: State, reading: Reading, number: Int) -> Bool {
+  Reading { view, reader } = reading
+  last_old = last_number(state, reading) - recent_visits
+  for row in state.visits.all().under((view, reader)).after((view, reader, last_old)) {
+    if row.value().mark == number { return true }
+  }
+
+  number > last_old
+}
+
+fn drop_unless_needed(edit state: State, reading: Reading, number: Int) {
+  if not is_needed(state, reading, number) {
+    state.visits.remove((reading.view, reading.reader, number))
+  }
 }
 
 // Returns the new visit's number.
@@ -37,10 +56,19 @@ pub fn open(edit state: State, view: Str, stamp: Stamp) -> Int {
 
   reader = stamp.by.id
   _ = views.visible(state, reader, view)
-  number = last_number(state, Reading { view, reader }) + 1
+  reading = Reading { view, reader }
+  number = last_number(state, reading) + 1
   point = Point { revision: state.revision, day: stamp.day }
-  state.visits.insert((view, reader, number), Visit { point, opened_at: stamp.at })
-  state.visits.remove((view, reader, number - kept_visits))
+  mark = state.marks.get((view, reader))
+  state.visits.insert((view, reader, number), Visit { point, opened_at: stamp.at, mark })
+
+  // One visit has stopped being recent, so it and its mark are all that can stop being needed.
+  aged = number - recent_visits
+  if state.visits.get((view, reader, aged))?.mark is some(its_mark) {
+    drop_unless_needed(edit state, reading, its_mark)
+  }
+
+  drop_unless_needed(edit state, reading, aged)
   number
 }
 
@@ -62,7 +90,7 @@ pub fn find(state: State, reading: Reading, number: Int) -> Visit {
     if not (1 <= number <= last_number(state, reading)) { fail error.not_found() }
     fail error.new(
       410,
-      "Only your last {kept_visits} visits to a view are kept.",
+      "Only your last {recent_visits} visits to a view are kept.",
       code: "visit_gone",
     )
   }
