@@ -58,6 +58,7 @@ All but `/login` and `/healthz` need a token. An error is `{"error", "message"}`
 | `GET /views/:id/visits/:number/changes` (paged) | What changed since the mark that you had when you opened it, or if you had none, since your visit before. `?since=N` starts from visit N instead |
 | `PUT /views/:id/mark` | `visit`, the number of a visit that's kept. It says that you've read the view as it stood then, and returns your `mark`, which only moves forward |
 | `DELETE /views/:id/mark` | Stops following the view |
+| `GET /inbox` (paged) | The `views` that you follow, which are those that you have a mark on, in the order of `GET /views` |
 
 A paged route takes `?limit=` (50, at most 200) and `?from=`, which is the `next` of the page before.
 
@@ -76,6 +77,8 @@ A date can also be compared with `today`, `this_week` or `this_month`, with an o
 **A group** is `{"field"}`. For a date, add `"by": "urgency"` to get the groups `overdue`, `today`, `this_week` and `later`. **A sort** is a list of `{"field", "descending"}`.
 
 **A cause's** `type` is `record_created`, `record_edited`, `record_deleted` or `view_edited`, with `by` and `at`, or `date_changed`, with the `date` that began. On a first visit everything arrives, with the cause `first_visit`.
+
+**An entry in the inbox** has the view's `id`, `name` and `owner`, your `mark`, and the `previous_total`, `arrived`, `left`, `moved` and `total` of the report that you'd get by opening it now. `news` is how many of those changes have a cause other than your own edit of a record or of the view. Reading the inbox makes no visit and changes nothing.
 
 **Limits.** 100,000 records, with 16 KiB of text each; 100 fields, with 200 choices each; 200 views for each member, with 100 filter parts, 16 levels and 5 sort terms each; and the last 100 visits of each reader to each view, along with any that was the mark when one of those was opened. Numbers are under 10^14, with up to four decimal places. A request's body may have 64 KiB, or 320 KiB for a field or a record.
 

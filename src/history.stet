@@ -74,6 +74,15 @@ pub fn version_at<T: Copy + Owned>(
   none
 }
 
+// Returns whether this member made a version of this thing after revision `from`.
+pub fn has_edit_by<T: Copy + Owned>(history: History<T>, id: Str, member: Str, from: Int) -> Bool {
+  for row in history.all().under(id).after((id, from)) {
+    if row.value().stamp.by.id == member { return true }
+  }
+
+  false
+}
+
 // Returns whether each version that was added since `before` names this member.
 pub fn are_edits_by<T: Copy + Owned + Equal>(
   history: History<T>,

@@ -13,6 +13,7 @@ import server/saved_state
 import ./accounts
 import ./calendar
 import ./field_routes
+import ./inbox_routes
 import ./mark_routes
 import ./privacy
 import ./record_routes
@@ -35,6 +36,7 @@ fn add_routes(edit router: http.Router<Text>) {
   visit_routes.add_routes(edit router)
   report_routes.add_routes(edit router)
   mark_routes.add_routes(edit router)
+  inbox_routes.add_routes(edit router)
   router.health("/healthz", () => true)
 }
 

@@ -1,7 +1,7 @@
 // Which records a reader has in a view, at one point in the list's history.
 //
 // This reads nothing that's later than the point, and never the clock, so its answer for a visit is
-// always the same. Pages and reports both come from here.
+// always the same. Pages, reports and the inbox all come from here.
 import time { Date }
 import ./definitions { Definition, Group, Row }
 import ./filters { Context, Matcher }
@@ -39,18 +39,27 @@ pub spec fn group_then(state: State, reading: Reading, point: Point, id: Text) -
   definition.group_of(try values_then(state, point, id), point.day)
 }
 
-// `matcher` is for the definition's filter.
-fn row_in(
-  state: State,
-  definition: Definition,
-  matcher: Matcher,
-  reader: Str,
-  point: Point,
-  id: Str,
-) -> Row? {
-  values = try records.values_at(state, id, point.revision)
-  if not matcher.matches(values, Context { reader, today: point.day }) { return none }
-  Row { id, values, group: definition.group_of(values, point.day) }
+// A view as it was defined at some revision, for one reader. It's ready to try on many records.
+pub data Lens { definition: Frozen<Definition>, matcher: Matcher, reader: Text }
+
+pub fn Reading.lens_at(self, state: State, revision: Int) -> Lens {
+  definition = views.definition_at(state, @view, revision)
+  Lens { definition, matcher: definition.filter.matcher(), reader: @reader }
+}
+
+pub fn Lens.matches(self, values: Values, day: Date) -> Bool {
+  @matcher.matches(values, Context { reader: @reader, today: day })
+}
+
+// Returns none if the record has no values, or doesn't match.
+pub fn Lens.row_of(self, id: Str, record: Frozen<Values>?, day: Date) -> Row? {
+  values = try record
+  if not @matches(values, day) { return none }
+  Row { id, values, group: @definition.group_of(values, day) }
+}
+
+fn row_in(state: State, lens: Lens, point: Point, id: Str) -> Row? {
+  lens.row_of(id, records.values_at(state, id, point.revision), point.day)
 }
 
 // Returns the rows in the order that their records were created.
@@ -66,8 +75,7 @@ pub fn Reading.rows_at(self, state: State, point: Point) -> List<Row> {
     }
   }
 
-  definition = views.definition_at(state, @view, point.revision)
-  matcher = definition.filter.matcher()
+  lens = @lens_at(state, point.revision)
 
   // Deleted records keep their ids, so there may be too many to copy into a list.
   var rows = List<Row>()
@@ -83,9 +91,7 @@ pub fn Reading.rows_at(self, state: State, point: Point) -> List<Row> {
       }
     }
 
-    if row_in(state, definition, matcher, @reader, point, entry.key()) is some(row) {
-      rows.push(row)
-    }
+    if row_in(state, lens, point, entry.key()) is some(row) { rows.push(row) }
   }
 
   rows
@@ -103,8 +109,7 @@ pub fn Reading.arranged_at(self, state: State, point: Point) -> List<Row> {
 pub fn Reading.has(self, state: State, point: Point, id: Str) -> Bool {
   claim result == (row_then(state, self, point, id) is not none)
 
-  definition = views.definition_at(state, @view, point.revision)
-  row_in(state, definition, definition.filter.matcher(), @reader, point, id) is not none
+  row_in(state, @lens_at(state, point.revision), point, id) is not none
 }
 
 pub fn Reading.group_at(self, state: State, point: Point, id: Str) -> Group? {

@@ -20,6 +20,20 @@ spec fn reports(changes: [Change], kind: Kind, id: Text) -> Bool {
   any change in changes { change.kind == kind and change.row.id == id }
 }
 
+// Returns what became of one record, given its row at each visit, or none where it wasn't listed.
+pub fn change_of(take before: Row?, take after: Row?) -> Change? {
+  match take (before, after) {
+    (none, none) => none
+    (none, some(row)) => Change { kind: :arrived, row }
+    (some(row), none) => Change { kind: :left, row }
+    (some(was), some(row)) => if was.group == row.group {
+      none
+    } else {
+      Change { kind: :moved(was.group), row }
+    }
+  }
+}
+
 // `earlier` has the group that each record was in.
 fn moves(earlier: Map<Text, Group>, after: [Row]) -> List<Change> {
   claim if after.all_distinct(row => row.id) { result.all_distinct(change => change.row.id) }

@@ -9,6 +9,13 @@ import ./state { State }
 
 pub type Event = record_edit(Stamp) | view_edit(Stamp) | new_day
 
+pub fn Event.is_edit_by(self, member: Str) -> Bool {
+  match self {
+    :record_edit(stamp) | :view_edit(stamp) => stamp.by.id == member
+    :new_day => false
+  }
+}
+
 pub data Step { event: Event, before: Point, after: Point }
 
 // The step came after `from`. It's one saved edit of the record or of the view, on the day that it

@@ -29,7 +29,7 @@ fn summarize(id: Str, view: views.View) -> ViewSummary {
 data ViewsResponse { views: List<ViewSummary>, next: Text? }
 ViewsResponse is Json { writes_null = true }
 
-data Wanted is http.Query { from: Text = "", limit: PageSize = 50 }
+pub data Wanted is http.Query { from: Text = "", limit: PageSize = 50 }
 
 fn list(caller: SignedIn<Text>, request: Request, wanted: Wanted) -> ViewsResponse {
   database.read(request, state => list_reply(state, caller.id, wanted))
