@@ -1,3 +1,4 @@
+import tasks
 import server/scenarios { Reply, TestClient, day, kill, start, wait }
 import ./scenes { add_record, add_view, edit_record, log_in, mark, set_up_team, visit, with_server }
 
@@ -180,5 +181,36 @@ test "the inbox pages past views that aren't followed, and loses one that's dele
     expect entries(page).map(line => line.first_bytes(1)) == ["a", "c"]
     expect page.json_at("next") == "null"
     for limit in [0, 201] { expect ann.get("/inbox?limit={limit}").status() == 400 }
+  })
+}
+
+test "an inbox that races with an edit counts each view at the same moment" {
+  with_server(() => {
+    (ann, bo) = set_up_team()
+    for _ in 0..2 { _ = follow_new(ann, mine(true, is_mine)) }
+    _ = simulate(only: [], () => tasks.map_index(2, i => {
+      if i == 0 {
+        _ = add_task(bo, "a", "ann")
+      } else {
+        seen = inbox_of(ann)
+        expect seen[0] == seen[1]
+      }
+    }))
+
+    expect inbox_of(ann) == List.filled(2, "Mine from 1: 0 +1 -0 ~0 = 1, news 1")
+  })
+}
+
+test "an edit that races with opening and marking is in the marked visit or in the inbox" {
+  with_server(() => {
+    (ann, bo) = set_up_team()
+    view = follow_new(ann, mine(true, is_mine))
+    _ = simulate(only: [], () => tasks.map_index(2, i => {
+      _ = if i == 0 { add_task(bo, "a", "ann") } else { visit(ann, view) }
+      if i == 1 { expect mark(ann, view, 2).status() == 200 }
+    }))
+
+    read = ann.get("{view}/visits/2/changes").int_at("arrived")
+    expect read + ann.get("/inbox").int_at("views.0.news") == 1
   })
 }

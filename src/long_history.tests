@@ -5,11 +5,15 @@ import time { Date }
 import ./definitions { Definition }
 import ./fields { Schema }
 import ./history { Stamp }
+import ./inbox_routes
+import ./marks
 import ./membership { Reading }
 import ./records
 import ./report_routes { WantedReport }
 import ./samples { stamp, text }
 import ./state { State }
+import ./tallies
+import ./view_routes { Wanted }
 import ./views { Draft }
 import ./visit_routes { WantedPage }
 import ./visits
@@ -22,7 +26,7 @@ fn happen(edit state: State, edit now: Stamp, event: Event, n: Int) {
     :record_edit => records.update(edit state, "r", now, Map.of_pairs([(0, some(text("{n}")))]))
     :view_edit => {
       definition = Definition { filter: :negated(:field(0, :contains("not {n}"))) }
-      views.update(edit state, "v", now, Draft { name: "V", is_shared: false, definition })
+      views.update(edit state, "v", now, Draft { name: "V", is_shared: true, definition })
     }
     :midnight => now.day = Date.from_day_number(now.day.day_number() + 1)
     :record_comes_and_goes => {
@@ -38,27 +42,35 @@ fn happen(edit state: State, edit now: Stamp, event: Event, n: Int) {
   }
 }
 
-test "a page and a report take little memory, whatever has happened and however often" {
+test "a page, a report and an inbox take little memory, whatever has happened and however often" {
   event = each(Event.all)
   var state = State {}, schema = Schema {}, now = stamp("ann")
   _ = schema.add_field("Title", :text)
   state.save_schema(schema)
   views.create(edit state, "v", now, Draft {
     name: "V",
-    is_shared: false,
+    is_shared: true,
     definition: Definition {},
   })
 
   _ = visits.open(edit state, "v", now)
+
+  // Bo follows the view, and the search for his own edit has to go back through all of the history.
+  _ = marks.advance(
+    edit state,
+    Reading { view: "v", reader: "bo" },
+    visits.open(edit state, "v", stamp("bo")),
+  )
   records.create(edit state, "r", stamp("bo"), Map())
   for n in 0..5_000 { happen(edit state, edit now, event, n) }
   records.create(edit state, "s", Stamp { ..stamp("cy"), day: now.day }, Map())
 
   (reading, number) = (Reading { view: "v", reader: "ann" }, visits.open(edit state, "v", now))
-  (page, report) = tasks.isolated(limits: tasks.Limits { memory: 128 << 10 }, () => {
+  (page, report, inbox) = tasks.isolated(limits: tasks.Limits { memory: 128 << 10 }, () => {
     (
       visit_routes.page_reply(state, reading, number, WantedPage {}),
       report_routes.report_reply(state, reading, number, WantedReport { since: none }),
+      inbox_routes.inbox_reply(state, "bo", now.day, Wanted {}),
     )
   })
 
@@ -68,4 +80,5 @@ test "a page and a report take little memory, whatever has happened and however 
   })
 
   expect creators == if event is :visit { ["cy"] } else { ["bo", "cy"] }
+  expect inbox.views[0].counts.value == tallies.Counts { arrived: 2, total: 2, news: 1 }
 }

@@ -81,6 +81,19 @@ fn expected_report(worlds: [World], reader: Member) -> List<Text> {
   lines.sorted()
 }
 
+// The counts of an inbox's entry. `worlds` runs from the marked visit to now.
+fn expected_counts(worlds: [World], reader: Member) -> List<Int> {
+  lines = expected_report(worlds, reader)
+  [
+    worlds[0].rows(reader).size,
+    lines.count(line => line.contains(" arrived ")),
+    lines.count(line => line.contains(" left ")),
+    lines.count(line => line.contains(" moved ")),
+    worlds[worlds.size - 1].rows(reader).size,
+    lines.count(line => not line.contains(" {reader} ")),
+  ]
+}
+
 fn date_of(days: Int) -> Text {
   "{time.Date.of(2027, 3, 1)?.plus_days(days) else panic("that's a date")}"
 }
@@ -98,6 +111,8 @@ type Action =
   | crash
   | open(Member)
   | turn_page(Member)
+  | mark(Member, Slot)  // Its slot counts back from the last visit.
+  | unmark(Member)
 
 // A visit that's being paged through. `world` is a position in `Run.worlds`.
 data Session { path: Text, world: Int, report: List<Text>, next: Int? = 0, seen: List<Text> = [] }
@@ -109,6 +124,10 @@ data Run {
   ids: List<Text> = [],
   due_name: Text = "Due",
   sessions: List<Session?> = [none, none],
+
+  // For each reader, the world of each visit, and the number of the one that's marked.
+  visits: List<List<Int>> = [[], []],
+  marks: List<Int?> = [none, none],
 }
 
 fn Run.now(self) -> World { @worlds[@worlds.size - 1] }
@@ -184,11 +203,35 @@ fn Run.report(self, reader: Member, path: Str) -> List<Text> {
   lines.sorted()
 }
 
+fn Run.worlds_since(self, reader: Member, visit: Int) -> List<World> {
+  copy @worlds[@visits[Int(reader)][visit - 1]..]
+}
+
+fn Run.check_inbox(self, reader: Member) {
+  inbox = @clients[Int(reader)].get("/inbox")
+  expect inbox.int_at("views.size") == Int(@marks[Int(reader)] is not none)
+  mark = @marks[Int(reader)] else return
+  names = ["mark", "previous_total", "arrived", "left", "moved", "total", "news"]
+  expect names.map(name => inbox.int_at("views.0.{name}"))
+    == [mark] + expected_counts(@worlds_since(reader, mark), reader)
+}
+
+fn Run.mark(edit self, reader: Member, number: Int) {
+  reply = scenes.mark(@clients[Int(reader)], @view, number)
+  if number < 1 {
+    expect reply.status() == 404
+  } else {
+    @marks[Int(reader)] = max(@marks[Int(reader)] else 0, number)
+    expect reply.int_at("mark") == @marks[Int(reader)]
+  }
+}
+
 fn Run.open(edit self, reader: Member) {
+  @check_inbox(reader)
   path = scenes.visit(@clients[Int(reader)], @view)
-  worlds = match @sessions[Int(reader)] {
-    some(session) => copy @worlds[session.world..]
-    none => [World { preset: :my_week }, World { ..@now(), event: "first_visit" }]
+  worlds = match @marks[Int(reader)] else @visits[Int(reader)].size {
+    0 => [World { preset: :my_week }, World { ..@now(), event: "first_visit" }]
+    since => @worlds_since(reader, since)
   }
 
   report = expected_report(worlds, reader)
@@ -198,6 +241,7 @@ fn Run.open(edit self, reader: Member) {
   if @sessions[Int(reader)] is some(last) { expect @report(reader, last.path) == last.report }
   @finish_paging(reader)
   @sessions[Int(reader)] = Session { path, world: @worlds.size - 1, report }
+  @visits[Int(reader)].push(@worlds.size - 1)
 }
 
 fn Run.act(edit self, action: Action) {
@@ -237,14 +281,20 @@ fn Run.act(edit self, action: Action) {
     }
     :open(reader) => @open(reader)
     :turn_page(reader) => @turn_page(reader)
+    :mark(reader, back) => @mark(reader, @visits[Int(reader)].size - back)
+    :unmark(reader) => {
+      expect @clients[Int(reader)].delete("{@view}/mark").status() == 204
+      @marks[Int(reader)] = none
+    }
   }
 }
 
 type Actions = List<Action> where it.size <= 20
 
-test "pages, reports and causes agree with the model" (
+test "pages, reports, causes and inboxes agree with the model" (
   preset: Preset,
   first: [Task; 4],
+  follower: Member?,
   actions: Actions,
 ) with scenarios {
   set_time_limit(5m)
@@ -254,6 +304,11 @@ test "pages, reports and causes agree with the model" (
     run.view = add_view(ann, run.view_body(preset))
     for task in first { run.act(:add(:bo, task)) }
     run.open(:ann)
+    if follower is some(reader) {
+      run.open(reader)
+      run.mark(reader, 1)
+    }
+
     for action in actions { run.act(action) }
     for reader in Member.all {
       run.open(reader)

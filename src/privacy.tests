@@ -3,7 +3,7 @@
 import server/scenarios { Reply, TestClient, anonymous }
 import server/two_worlds { Worlds }
 import ./scenes {
-  add_record, add_view, edit_record, log_in, my_week, set_up_team, visit, with_server,
+  add_record, add_view, edit_record, log_in, mark, my_week, set_up_team, visit, with_server,
 }
 
 with scenarios
@@ -17,13 +17,14 @@ fn work_around(edit worlds: Worlds, outsider: TestClient, secret_step: fn(edit W
   record = add_record(outsider, `{"Title":"a"}`)
   own = add_view(outsider, `{"name":"Everything"}`)
   _ = visit(outsider, own)
+  expect mark(outsider, own, 1).status() == 200
   secret_step(edit worlds)
   edit_record(outsider, record, `{"Title":"b","Owner":"bo","Due":"2027-03-02"}`)
   _ = add_view(outsider, secret_plans)
   expect outsider.put(own, my_week).status() == 200
   expect outsider.get("{visit(outsider, own)}/changes").status() == 200
   expect log_in("root").post("/fields/1/choices", `{"name":"Secret plans"}`).status() == 201
-  worlds.also_get(["/views?limit=1"])
+  worlds.also_get(["/views?limit=1", "/inbox?limit=1"])
 }
 
 fn accepted(take reply: Reply) -> Reply {
@@ -54,6 +55,7 @@ test "nobody else can tell what Ann does with a private view, even one that was 
     view = add_view(ann, if was_shared { my_week } else { `{"name":"Plans"}` })
     if was_shared {
       _ = visit(bo, view)
+      _ = accepted(mark(bo, view, 1))
       expect ann.put(view, `{"name":"Plans"}`).status() == 200
     }
 
@@ -61,6 +63,7 @@ test "nobody else can tell what Ann does with a private view, even one that was 
     work_around(edit worlds, bo, scene => {
       _ = scene.secretly(owner: ann, outsiders: outsiders, () => {
         _ = visit(ann, view)
+        _ = accepted(mark(ann, view, 1))
         _ = accepted(ann.put(view, secret_plans))
         accepted(ann.get("{visit(ann, view)}/changes"))
       })
@@ -73,7 +76,7 @@ test "nobody else can tell whether Ann made a shared view private or deleted it"
   two_worlds.run(with_server, worlds => {
     (ann, bo) = set_up_team()
     view = add_view(ann, my_week)
-    _ = (visit(bo, view), visit(bo, view))
+    _ = (visit(bo, view), visit(bo, view), accepted(mark(bo, view, 1)))
     outsiders = [bo, log_in("root"), anonymous()]
     work_around(edit worlds, bo, scene => {
       _ = scene.secretly_either(
@@ -100,6 +103,27 @@ test "nobody else can tell that Ann looked at a shared view, not even its owner"
     })
 
     expect bo.get("{visit(bo, view)}/changes").int_at("arrived") == 1
+  })
+}
+
+test "nobody else can tell whether Ann follows a shared view, or how far she has read" {
+  set_time_limit(5m)
+  two_worlds.run(with_server, worlds => {
+    (ann, bo) = set_up_team()
+    view = add_view(bo, `{"name":"Shared","is_shared":true}`)
+    for reader in [ann, bo] {
+      _ = (visit(reader, view), visit(reader, view), accepted(mark(reader, view, 1)))
+    }
+
+    outsiders = [bo, log_in("root"), anonymous()]
+    work_around(edit worlds, bo, scene => {
+      _ = scene.secretly_either(
+        owner: ann,
+        outsiders: outsiders,
+        () => accepted(mark(ann, view, 2)),
+        () => accepted(ann.delete("{view}/mark")),
+      )
+    })
   })
 }
 
