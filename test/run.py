@@ -63,7 +63,7 @@ def add_records(numbers):
             "Cost": n,
             "Notes": None if n % 25 else NOTES,
         }
-        call("POST", "/records", {"values": values}, connection=connection)
+        ids[n] = call("POST", "/records", {"values": values}, connection=connection)["id"]
 
 
 def fill_list():
@@ -158,6 +158,39 @@ def check_each_largest_filter():
         assert report["previous_total"] == report["total"] == 0
 
 
+def edit_records(numbers):
+    connection = connect()
+    for n in numbers:
+        values = {"Owner": None} if n % 2 else {"Status": "Done"}
+        call("PATCH", "/records/" + ids[n], {"values": values}, connection=connection)
+
+
+def check_inbox():
+    """Follows 20 views that each match the whole list, and then edits 2,000 records."""
+    parts = [
+        {"field": "Owner", "op": "is_me"},
+        {"field": "Due", "op": "at_most", "value": "this_week"},
+    ]
+    definition = {"name": "Due", "filter": {"all": parts}, "group": {"field": "Status"}}
+    views = ["/views/" + call("POST", "/views", definition)["id"] for _ in range(20)]
+    for view in views:
+        open_view(view)
+        call("PUT", view + "/mark", {"visit": 1})
+    with ThreadPoolExecutor(16) as pool:
+        list(pool.map(edit_records, [range(i, 2000, 16) for i in range(16)]))
+
+    began = time.monotonic()
+    entries = timed_get("an inbox", "/inbox")["views"]
+    assert time.monotonic() - began < 5, "the inbox is too slow"
+    report = call("GET", f"{open_view(views[0])}/changes")
+    assert len(entries) == 20 and report["left"] == report["moved"] == 1000
+    for entry in entries:
+        for count in ["previous_total", "arrived", "left", "moved", "total"]:
+            assert entry[count] == report[count]
+        assert entry["news"] == 0
+
+
+ids = {}  # by the record's number
 headers = {"content-type": "application/json"}
 server = start()
 try:
@@ -168,6 +201,7 @@ try:
     check_largest_view()
     check_each_largest_filter()
     check_search_of_notes()
+    check_inbox()
     server.kill()
     server.wait()
 
