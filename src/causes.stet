@@ -1,12 +1,15 @@
 // Finding the edit or the date that's responsible for a change in a report. It's the last step of
 // the timeline that made a difference to it.
+import time { Date }
 import ./definitions { Group }
 import ./history
 import ./invariants
-import ./membership { Point, Reading, group_then, row_then }
+import ./membership { Lens, Point, Reading, group_then, row_then, values_then }
+import ./records
 import ./reports { Change }
 import ./state { State }
 import ./timeline { Step, are_last_steps, nothing_happens }
+import ./values { Values }
 
 // An arrival or a departure is about whether the record matches, so a later change of group doesn't
 // take the blame for it. A move is about the record's group, even while it doesn't match.
@@ -28,10 +31,39 @@ pub spec fn differs(
 // The part of a record's place in a view that a change is about.
 type Standing = listed(Bool) | grouped(Group?)
 
-fn standing_at(state: State, reading: Reading, change: Change, point: Point) -> Standing {
+// The record and the view as they've been since the last edit of either. A mark may be years old,
+// so these are looked up once for each edit, and not for each midnight.
+data Stretch { edited: Step?, lens: Lens, values: Frozen<Values>? }
+
+fn stretch_at(state: State, reading: Reading, id: Str, from: Point, revision: Int) -> Stretch {
+  claim if invariants.edits_are_apart(state) and from.revision <= revision {
+    is_stretch(state, reading, id, from, revision, result)
+  }
+
+  Stretch {
+    edited: timeline.last_edit(state, reading.view, id, from, revision),
+    lens: reading.lens_at(state, revision),
+    values: records.values_at(state, id, revision),
+  }
+}
+
+spec fn is_stretch(
+  state: State,
+  reading: Reading,
+  id: Text,
+  from: Point,
+  revision: Int,
+  stretch: Stretch,
+) -> Bool {
+  timeline.is_last_edit(state, reading.view, id, from, revision, stretch.edited)
+    and membership.is_lens(state, reading, revision, stretch.lens)
+    and identical(stretch.values, values_then(state, Point { ..from, revision }, id))
+}
+
+fn Stretch.standing_on(self, change: Change, day: Date) -> Standing {
   match change.kind {
-    :arrived | :left => :listed(reading.has(state, point, change.row.id))
-    :moved(_) => :grouped(reading.group_at(state, point, change.row.id))
+    :arrived | :left => :listed(@values is some(values) and @lens.matches(values, day))
+    :moved(_) => :grouped(@values.map(values => @lens.definition.group_of(values, day)))
   }
 }
 
@@ -84,8 +116,9 @@ pub fn cause_of(state: State, reading: Reading, change: Change, from: Point, to:
     result is some(cause) and is_cause(state, reading, change, from, to, cause)
   }
 
-  outcome = standing_at(state, reading, change, to)
-  var point = to
+  id = change.row.id
+  var point = to, stretch = stretch_at(state, reading, id, from, to.revision)
+  outcome = stretch.standing_on(change, to.day)
   spec var later = Later { start: to, steps: [] }
   loop {
     // Nothing after `point` has made a difference.
@@ -96,13 +129,22 @@ pub fn cause_of(state: State, reading: Reading, change: Change, from: Point, to:
         and not differs(state, reading, change, point, to)
     }
 
-    last = timeline.last_step(state, reading.view, change.row.id, from, point)
+    invariant if invariants.is_valid(state) {
+      is_stretch(state, reading, id, from, point.revision, stretch)
+    }
+
+    last = timeline.last_step(stretch.edited, from, point)
     proof if invariants.is_valid(state) {
+      timeline.last_step_is_real(state, reading.view, id, stretch.edited, from, point)
       nothing_differs(state, reading, change, last?.after else from, point)
     }
 
     step = try last
-    if standing_at(state, reading, change, step.before) != outcome { return step }
+    if step.event is not :new_day {
+      stretch = stretch_at(state, reading, id, from, step.before.revision)
+    }
+
+    if stretch.standing_on(change, step.before.day) != outcome { return step }
     point = step.before
     spec later = Later { start: point, steps: later.steps + [step] }
   }
@@ -111,6 +153,11 @@ pub fn cause_of(state: State, reading: Reading, change: Change, from: Point, to:
 proof fn nothing_differs(state: State, reading: Reading, change: Change, from: Point, to: Point) {
   require nothing_happens(state, reading.view, change.row.id, from, to)
   claim not differs(state, reading, change, from, to)
+  claim identical(values_then(state, from, change.row.id), values_then(state, to, change.row.id))
+  claim identical(
+    history.latest(state.definitions, reading.view, from.revision),
+    history.latest(state.definitions, reading.view, to.revision),
+  )
 
   history.quiet_keeps_latest(state.record_versions, change.row.id, from.revision, to.revision)
   history.quiet_keeps_latest(state.definitions, reading.view, from.revision, to.revision)

@@ -42,7 +42,16 @@ pub spec fn group_then(state: State, reading: Reading, point: Point, id: Text) -
 // A view as it was defined at some revision, for one reader. It's ready to try on many records.
 pub data Lens { definition: Frozen<Definition>, matcher: Matcher, reader: Text }
 
+pub spec fn is_lens(state: State, reading: Reading, revision: Int, lens: Lens) -> Bool {
+  history.latest(state.definitions, reading.view, revision) is some(version)
+    and identical(lens.definition, version.value)
+    and identical(lens.matcher, version.value.filter.matcher())
+    and lens.reader == reading.reader
+}
+
 pub fn Reading.lens_at(self, state: State, revision: Int) -> Lens {
+  claim is_lens(state, self, revision, result)
+
   definition = views.definition_at(state, @view, revision)
   Lens { definition, matcher: definition.filter.matcher(), reader: @reader }
 }
@@ -56,10 +65,6 @@ pub fn Lens.row_of(self, id: Str, record: Frozen<Values>?, day: Date) -> Row? {
   values = try record
   if not @matches(values, day) { return none }
   Row { id, values, group: @definition.group_of(values, day) }
-}
-
-fn row_in(state: State, lens: Lens, point: Point, id: Str) -> Row? {
-  lens.row_of(id, records.values_at(state, id, point.revision), point.day)
 }
 
 // Returns the rows in the order that their records were created.
@@ -91,7 +96,8 @@ pub fn Reading.rows_at(self, state: State, point: Point) -> List<Row> {
       }
     }
 
-    if row_in(state, lens, point, entry.key()) is some(row) { rows.push(row) }
+    values = records.values_at(state, entry.key(), point.revision)
+    if lens.row_of(entry.key(), values, point.day) is some(row) { rows.push(row) }
   }
 
   rows
@@ -104,17 +110,4 @@ pub fn Reading.arranged_at(self, state: State, point: Point) -> List<Row> {
   var rows = @rows_at(state, point)
   views.definition_at(state, @view, point.revision).arrange(edit rows)
   rows
-}
-
-pub fn Reading.has(self, state: State, point: Point, id: Str) -> Bool {
-  claim result == (row_then(state, self, point, id) is not none)
-
-  row_in(state, @lens_at(state, point.revision), point, id) is not none
-}
-
-pub fn Reading.group_at(self, state: State, point: Point, id: Str) -> Group? {
-  claim result == group_then(state, self, point, id)
-
-  values = try records.values_at(state, id, point.revision)
-  views.definition_at(state, @view, point.revision).group_of(values, point.day)
 }

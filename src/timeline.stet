@@ -81,32 +81,45 @@ fn edit_step(event: Event, revision: Int, day: Date) -> Step {
   Step { event, before: Point { revision: revision - 1, day }, after: Point { revision, day } }
 }
 
-// Returns the last edit of the record or the view that came after `from`, up to and including `to`.
-fn last_edit(state: State, view: Str, record: Str, from: Int, to: Int) -> Step? {
+// `edited` is the last edit of the record or the view after `from`, up to and including revision
+// `to`, or none if there wasn't one.
+pub spec fn is_last_edit(
+  state: State,
+  view: Text,
+  record: Text,
+  from: Point,
+  to: Int,
+  edited: Step?,
+) -> Bool {
+  start = edited?.after else from
+  nothing_happens(state, view, record, start, Point { ..start, revision: to })
+    and if edited is some(step) {
+      step.event is not :new_day and is_real(state, view, record, from, step)
+    }
+}
+
+pub fn last_edit(state: State, view: Str, record: Str, from: Point, to: Int) -> Step? {
+  claim if invariants.edits_are_apart(state) and from.revision <= to {
+    is_last_edit(state, view, record, from, to, result)
+  }
+
   var last: Step? = none
-  if history.version_at(state.record_versions, record, to) is some((at, version)) and at > from {
+  if history.version_at(state.record_versions, record, to) is some((at, version))
+      and at > from.revision {
     last = edit_step(:record_edit(version.stamp), at, version.stamp.day)
   }
 
   if history.version_at(state.definitions, view, to) is some((at, version))
-      and at > (last?.after.revision else from) {
+      and at > (last?.after else from).revision {
     last = edit_step(:view_edit(version.stamp), at, version.stamp.day)
   }
 
   last
 }
 
-// Returns the last thing between these points that could affect the record's place in the view.
-pub fn last_step(state: State, view: Str, record: Str, from: Point, to: Point) -> Step? {
-  claim if invariants.edits_are_apart(state) and from.revision <= to.revision {
-    match result {
-      some(step) => is_real(state, view, record, from, step)
-        and nothing_happens(state, view, record, step.after, to)
-      none => nothing_happens(state, view, record, from, to)
-    }
-  }
-
-  edited = last_edit(state, view, record, from.revision, to.revision)
+// Returns the last thing between these points that could affect the record's place in the view,
+// given the last edit between them.
+pub fn last_step(edited: Step?, from: Point, to: Point) -> Step? {
   start = edited?.after else from
   if start.day == to.day { return edited }
   direction = (to.day.day_number() - start.day.day_number()).sign()
@@ -114,5 +127,24 @@ pub fn last_step(state: State, view: Str, record: Str, from: Point, to: Point) -
     event: :new_day,
     before: Point { ..start, day: Date.from_day_number(to.day.day_number() - direction) },
     after: Point { ..start, day: to.day },
+  }
+}
+
+pub proof fn last_step_is_real(
+  state: State,
+  view: Text,
+  record: Text,
+  edited: Step?,
+  from: Point,
+  to: Point,
+) {
+  require is_last_edit(state, view, record, from, to.revision, edited)
+  claim match last_step(edited, from, to) {
+    some(step) => is_real(state, view, record, from, step)
+      and nothing_happens(state, view, record, step.after, to)
+      and if step.event is :new_day {
+        is_last_edit(state, view, record, from, step.before.revision, edited)
+      }
+    none => nothing_happens(state, view, record, from, to)
   }
 }
