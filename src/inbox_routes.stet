@@ -5,6 +5,7 @@ import time { Date }
 import server/http { Request, SignedIn }
 import server/verbs { Verbs }
 import ./calendar
+import ./invariants
 import ./membership { Point, Reading }
 import ./state { State, database }
 import ./tallies { Counts, Span }
@@ -28,6 +29,29 @@ fn inbox(caller: SignedIn<Text>, request: Request, wanted: Wanted) -> InboxRespo
 }
 
 pub fn inbox_reply(state: State, reader: Str, today: Date, wanted: Wanted) -> InboxResponse {
+  // Each entry is a view that the reader may see and has marked, with their own mark.
+  claim every entry in result.views {
+    state.views.row(entry.view.value.id) is some(view)
+      and (view.is_shared or view.owner.id == reader)
+      and state.marks.row((entry.view.value.id, reader)) == entry.view.value.mark
+  }
+
+  // It's counted from the marked visit, up to the last edit and today.
+  claim if invariants.is_valid(state) {
+    every entry in result.views {
+      state.visits.row((entry.view.value.id, reader, entry.view.value.mark)) is some(marked)
+        and tallies.is_tally(
+          state,
+          Span {
+            reading: Reading { view: entry.view.value.id, reader },
+            from: marked.point,
+            to: Point { revision: state.revision, day: today },
+          },
+          entry.counts.value,
+        )
+    }
+  }
+
   page = state.views.all().page<Followed>(wanted.from, wanted.limit, (id, view) => {
     if not view.is_visible_to(reader) { return none }
     Followed {

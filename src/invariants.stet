@@ -62,6 +62,28 @@ pub spec fn visits_are_in_order(state: State) -> Bool {
   }
 }
 
+// So a mark can't be taken for the 0 that starts a report from nothing.
+pub spec fn visits_are_numbered_from_1(state: State) -> Bool {
+  every view: Text {
+    every reader: Text {
+      every number: Int {
+        number >= 1 or state.visits.row((view, reader, number)) is none
+      }
+    }
+  }
+}
+
+// A mark never expires. Since no visit outlasts its view, no mark does.
+pub spec fn marked_visits_are_kept(state: State) -> Bool {
+  every view: Text {
+    every reader: Text {
+      if state.marks.row((view, reader)) is some(mark) {
+        state.visits.row((view, reader, mark)) is not none
+      }
+    }
+  }
+}
+
 pub spec fn is_valid(state: State) -> Bool {
   history.ends_by(state.record_versions, state.revision)
     and history.ends_by(state.definitions, state.revision)
@@ -70,6 +92,8 @@ pub spec fn is_valid(state: State) -> Bool {
     and views_are_defined(state)
     and visits_are_of_the_past(state)
     and visits_are_in_order(state)
+    and visits_are_numbered_from_1(state)
+    and marked_visits_are_kept(state)
 }
 
 pub proof fn new_state_is_valid() { claim is_valid(State {}) }

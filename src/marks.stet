@@ -11,8 +11,23 @@ pub fn find(state: State, reading: Reading) -> Int? {
   state.marks.get((reading.view, reading.reader))
 }
 
+// In particular, no visit has been altered or dropped.
+spec fn only_mark_differs(after: State, before: State, reading: Reading) -> Bool {
+  identical(after, State { ..before, marks: after.marks })
+    and after.marks.differs_only_at(before.marks, (reading.view, reading.reader))
+}
+
 // Marks the visit, unless a later one is marked already. Returns the mark that stands.
 pub fn advance(edit state: State, reading: Reading, number: Int) -> Int {
+  // Any visit that's kept can be marked, and the later of it and the old mark then stands.
+  claim succeeds == visits.is_kept(old state, reading, number)
+  claim if succeeds {
+    result == max(number, (old state).marks.row((reading.view, reading.reader)) else number)
+      and state.marks.row((reading.view, reading.reader)) == result
+  }
+
+  claim only_mark_differs(state, old state, reading)
+
   _ = visits.find(state, reading, number)
   if find(state, reading) is some(mark) and mark >= number { return mark }
   state.marks.put((reading.view, reading.reader), number)
@@ -20,6 +35,12 @@ pub fn advance(edit state: State, reading: Reading, number: Int) -> Int {
 }
 
 pub fn delete(edit state: State, reading: Reading) {
+  claim succeeds
+    == ((old state).views.row(reading.view) is some(view)
+      and (view.is_shared or view.owner.id == reading.reader))
+  claim if succeeds { state.marks.row((reading.view, reading.reader)) is none }
+  claim only_mark_differs(state, old state, reading)
+
   _ = views.visible(state, reading.reader, reading.view)
   state.marks.remove((reading.view, reading.reader))
 }

@@ -1,12 +1,15 @@
-// Proves that a visit never changes under its reader, nor a view by a rename. Nothing calls this
-// code.
+// Proves that a visit never changes under its reader, nor a view by a rename, and that an inbox's
+// counts are still the same in the report. Nothing calls this code.
 import time { Date }
 import ./fields { Schema }
-import ./history
+import ./history { Stamp }
+import ./inbox_routes { inbox_reply }
 import ./invariants { follows, is_valid, share_past }
 import ./membership { Point, Reading, row_then }
 import ./report_routes { ReportResponse, WantedReport, report_reply }
 import ./state { State }
+import ./tallies { Span }
+import ./view_routes { Wanted }
 import ./visit_routes { WantedPage, page_reply }
 import ./visits { is_kept }
 
@@ -113,6 +116,50 @@ pub fn report_never_changes(
         first.changes[i].record.id == second.changes[i].record.id
           and first.changes[i].change == second.changes[i].change
       }
+  )
+}
+
+// A reader who opens a view that's in their inbox gets a report from their mark, with the counts
+// that the inbox gave.
+pub fn inbox_agrees_with_report(
+  edit state: State,
+  stamp: Stamp,
+  wanted: Wanted,
+  at: Int,
+) -> ProofOnly<Bool> fails nothing {
+  proved require is_valid(state)
+  claim result
+
+  inbox = inbox_reply(state, stamp.by.id, stamp.day, wanted)
+  entry = inbox.views.get(at) else return proof_only(true)
+  (view, counts) = (entry.view.value, entry.counts.value)
+  reading = Reading { view: view.id, reader: stamp.by.id }
+  marked = state.visits.get((view.id, stamp.by.id, view.mark)) else return proof_only(false)
+  now = Point { revision: state.revision, day: stamp.day }
+  (before, after) = (reading.rows_at(state, marked.point), reading.rows_at(state, now))
+  proof tallies.tally_is_report(
+    state,
+    Span { reading, from: marked.point, to: now },
+    counts,
+    before,
+    after,
+  )
+
+  spec earlier = state
+  number = visits.open(edit state, view.id, stamp) catch _ { return proof_only(false) }
+  report = report_reply(state, reading, number, WantedReport { since: none }) catch _ {
+    return proof_only(false)
+  }
+
+  proof same_rows(earlier, state, reading, marked.point)
+  proof same_rows(earlier, state, reading, now)
+  proof_only(
+    report.since == view.mark
+      and report.previous_total == counts.previous_total
+      and report.arrived == counts.arrived
+      and report.left == counts.left
+      and report.moved == counts.moved
+      and report.total == counts.total
   )
 }
 

@@ -2,13 +2,18 @@
 //
 // Most of a scan's time goes on finding each record's values. So where a report scans the list
 // twice for its one view, this scans it once for all of them.
+part proofs/tallies
+
 import json { Json }
 import ./causes
+import ./definitions { Row }
 import ./history
-import ./membership { Lens, Point, Reading }
+import ./invariants { is_valid }
+import ./membership { Lens, Point, Reading, is_lens, row_then, values_then }
 import ./records
 import ./reports { Change }
 import ./state { State }
+import ./timeline { Step }
 import ./values { Values }
 
 // The first five are as in a report. `news` is the changes that the reader didn't cause.
@@ -28,6 +33,8 @@ pub data Span { reading: Reading, from: Point, to: Point }
 data Comparer { span: Span, before: Lens, after: Lens, has_own_view_edit: Bool }
 
 fn comparer_for(state: State, span: Span) -> Comparer {
+  claim is_comparer(state, result) and identical(result.span, span)
+
   Span { reading, from, to } = span
   Comparer {
     span,
@@ -43,10 +50,35 @@ fn comparer_for(state: State, span: Span) -> Comparer {
 data Latest { id: Text, made: Int, values: Frozen<Values>? }
 
 fn Latest.values_at(self, state: State, revision: Int) -> Frozen<Values>? {
+  claim if is_latest(state, self) {
+    match history.latest(state.record_versions, @id, revision) {
+      some(version) => identical(result, version.value)
+      none => result is none
+    }
+  }
+
+  proof if is_latest(state, self) and @made <= revision {
+    history.quiet_keeps_latest(state.record_versions, @id, @made, revision)
+  }
+
   if @made <= revision { @values } else { records.values_at(state, @id, revision) }
 }
 
 fn Comparer.is_news(self, state: State, record: Latest, change: Change) -> Bool {
+  proved require if is_valid(state) {
+    @span.from.revision <= @span.to.revision
+      and causes.differs(state, @span.reading, change, @span.from, @span.to)
+  }
+
+  // Only the reader's own edit keeps a change from being news.
+  claim if is_valid(state) and not result {
+    any cause: Step {
+      causes.is_cause(state, @span.reading, change, @span.from, @span.to, cause)
+        and (cause.event is :record_edit(stamp) | :view_edit(stamp))
+        and stamp.by.id == @span.reading.reader
+    }
+  }
+
   Span { reading, from, to } = @span
 
   // A new week can change every record, and the search for a cause is slow. It's only needed where
@@ -61,9 +93,22 @@ fn Comparer.is_news(self, state: State, record: Latest, change: Change) -> Bool 
 }
 
 fn Counts.add(edit self, state: State, comparer: Comparer, record: Latest) {
+  proved require if is_valid(state) {
+    is_comparer(state, comparer)
+      and is_latest(state, record)
+      and comparer.span.from.revision <= comparer.span.to.revision
+  }
+
+  claim if is_valid(state) { has_added(state, comparer.span, record.id, old self, self) }
+
   Span { from, to, .. } = comparer.span
   before = comparer.before.row_of(record.id, record.values_at(state, from.revision), from.day)
   after = comparer.after.row_of(record.id, record.values_at(state, to.revision), to.day)
+  prove if is_valid(state) {
+    identical(before, row_then(state, comparer.span.reading, from, record.id))
+      and identical(after, row_then(state, comparer.span.reading, to, record.id))
+  }
+
   if before is not none { @previous_total += 1 }
   if after is not none { @total += 1 }
 
@@ -77,18 +122,80 @@ fn Counts.add(edit self, state: State, comparer: Comparer, record: Latest) {
   if comparer.is_news(state, record, change) { @news += 1 }
 }
 
+fn add_to_each(edit counts: List<Counts>, state: State, comparers: [Comparer], record: Latest) {
+  require counts.size == comparers.size
+  proved require if is_valid(state) {
+    is_latest(state, record) and every comparer in comparers {
+      is_comparer(state, comparer) and comparer.span.from.revision <= comparer.span.to.revision
+    }
+  }
+
+  claim counts.size == comparers.size
+  claim if is_valid(state) {
+    every i, comparer in comparers {
+      has_added(state, comparer.span, record.id, (old counts)[i], counts[i])
+    }
+  }
+
+  for at, comparer in comparers {
+    invariant counts.size == comparers.size
+    invariant every i in at..counts.size { counts[i] == (old counts)[i] }
+    invariant if is_valid(state) {
+      every i in 0..at {
+        has_added(state, comparers[i].span, record.id, (old counts)[i], counts[i])
+      }
+    }
+
+    counts[at].add(state, comparer, record)
+  }
+}
+
 // Returns the counts for each span.
 pub fn count(state: State, spans: [Span]) -> List<Counts> {
+  proved require if is_valid(state) {
+    every span in spans { span.from.revision <= span.to.revision }
+  }
+
+  claim result.size == spans.size
+  claim if is_valid(state) {
+    every i, span in spans { is_tally(state, span, result[i]) }
+  }
+
   comparers = spans.map(span => comparer_for(state, span))
   var counts = List.filled(spans.size, Counts {})
   if spans.is_empty() { return counts }
 
+  spec var seen = List<Text>()
   for entry in state.record_ids.all() {
+    invariant counts.size == spans.size
+    invariant seen.all_distinct(id => id)
+    invariant every id: Text {
+      seen.has(id) == (state.record_ids.row(id) is not none and _rest.rows_left().get(id) is none)
+    }
+
+    invariant if is_valid(state) {
+      every i, span in spans { is_tally_of(state, span, seen, counts[i]) }
+    }
+
     id = entry.key()
     (made, version) = history.version_at(state.record_versions, id, state.revision)
       else panic("a record is saved with its first version")
     record = Latest { id, made, values: version.value }
-    for at, comparer in comparers { counts[at].add(state, comparer, record) }
+    spec earlier = counts
+    add_to_each(edit counts, state, comparers, record)
+    prove if is_valid(state) {
+      every i, span in spans { is_tally_of(state, span, seen + [record.id], counts[i]) }
+    } by {
+      prove every i, span in spans { is_tally_of(state, span, seen + [record.id], counts[i]) } by {
+        one_more(state, span, seen, record.id, earlier[i], counts[i])
+      }
+    }
+
+    spec seen = seen + [record.id]
+  }
+
+  prove if is_valid(state) {
+    every i, span in spans { is_tally_by(state, span, Scan { ids: seen }, counts[i]) }
   }
 
   counts

@@ -19,6 +19,8 @@ fn last_number(state: State, reading: Reading) -> Int {
     number <= result or state.visits.row((reading.view, reading.reader, number)) is none
   }
 
+  claim result == 0 or state.visits.row((reading.view, reading.reader, result)) is not none
+
   for row in state.visits.all().under((reading.view, reading.reader)).reversed() {
     return row.key().2
   }
@@ -26,18 +28,47 @@ fn last_number(state: State, reading: Reading) -> Int {
   0
 }
 
+// The reader has made 100 visits since this one, and none of the last 100 has it as its mark.
+spec fn has_expired(state: State, reading: Reading, number: Int) -> Bool {
+  any last: Int {
+    state.visits.row((reading.view, reading.reader, last)) is not none
+      and number <= last - recent_visits
+      and is_not_a_mark_after(state, reading, number, last - recent_visits)
+  }
+}
+
+spec fn is_not_a_mark_after(state: State, reading: Reading, number: Int, after: Int) -> Bool {
+  every later: Int {
+    later <= after or state.visits.row((reading.view, reading.reader, later))?.mark != number
+  }
+}
+
 // A visit is needed while it's recent, or a recent one was opened while it was the mark.
 pub fn is_needed(state: State, reading: Reading, number: Int) -> Bool {
+  claim result != has_expired(state, reading, number)
+
   Reading { view, reader } = reading
-  last_old = last_number(state, reading) - recent_visits
-  for row in state.visits.all().under((view, reader)).after((view, reader, last_old)) {
-    if row.value().mark == number { return true }
+  last = last_number(state, reading)
+  if not state.visits.has((view, reader, last)) or number > last - recent_visits { return true }
+  for row in state.visits.all().under((view, reader)) {
+    invariant every later: Int {
+      later <= last - recent_visits
+        or _rest.rows_left().get((view, reader, later)) is not none
+        or state.visits.row((view, reader, later))?.mark != number
+    }
+
+    if row.key().2 > last - recent_visits and row.value().mark == number { return true }
   }
 
-  number > last_old
+  prove is_not_a_mark_after(state, reading, number, last - recent_visits)
+  false
 }
 
 fn drop_unless_needed(edit state: State, reading: Reading, number: Int) {
+  claim every other: Int {
+    if has_expired(old state, reading, other) { has_expired(state, reading, other) }
+  }
+
   if not is_needed(state, reading, number) {
     state.visits.remove((reading.view, reading.reader, number))
   }
@@ -52,6 +83,28 @@ pub fn open(edit state: State, view: Str, stamp: Stamp) -> Int {
   claim if succeeds {
     state.visits.row((view, stamp.by.id, result))?.point
       == Point { revision: state.revision, day: stamp.day }
+  }
+
+  // Only a visit that has expired is dropped.
+  claim every dropped: Int {
+    if (old state).visits.row((view, stamp.by.id, dropped)) is not none
+        and state.visits.row((view, stamp.by.id, dropped)) is none {
+      has_expired(state, Reading { view, reader: stamp.by.id }, dropped)
+    }
+  }
+
+  // Opening never moves a mark, or changes anything else but the visits.
+  claim identical(state, State { ..old state, visits: state.visits })
+
+  // The new visit's report starts from the mark, whose visit is still kept.
+  claim if succeeds {
+    standing = state.marks.row((view, stamp.by.id))
+    state.visits.row((view, stamp.by.id, result)) is some(visit)
+      and visit.mark == standing
+      and if standing is some(marked)
+          and (old state).visits.row((view, stamp.by.id, marked)) is some(start) {
+            marked < result and state.visits.row((view, stamp.by.id, marked)) == start
+          }
   }
 
   reader = stamp.by.id
