@@ -1,6 +1,6 @@
 # Saved Views That Remember
 
-An HTTP service for one shared list of records. Administrators define its fields. Members save views with filters, groups and sort orders, including terms such as "mine" and "due this week". A reader pages through a view as it stood when they opened it. When they return, they get the records that arrived, left or changed group, each with the edit or the date that's responsible.
+An HTTP service for one shared list of records. Administrators define its fields. Members save views with filters, groups and sort orders, including terms such as "mine" and "due this week". A reader pages through a view as it stood when they opened it. When they return, they get the records that arrived, left or changed group, each with the edit or the date that's responsible. They can mark a view as read, and an inbox counts what has happened in each since its mark.
 
 ## Running it
 
@@ -84,6 +84,8 @@ A date can also be compared with `today`, `this_week` or `this_month`, with an o
 
 **Time.** Each page scans the list, which takes about 0.2 s at 100,000 records, and a second more for each million that have been deleted. A report scans it twice. `contains` adds about a second for each 200 MB of text that isn't ASCII, and less for ASCII. A report also goes back through the edits and days since each change's cause. A request gets 504 after 30 s, so if a view or a record has had tens of thousands of edits, ask for a smaller `limit`. When many slow reads run at once, others may get 429.
 
+An inbox scans the list once for its whole page, and tries each view's filter twice on each record. For 20 views such as "mine, due this week" that takes about a second. It also looks for the cause of each change in a record or a view that you've edited since the mark. So if you follow many views that search long texts, or have redefined many large ones, ask for a smaller `limit`.
+
 **Memory.** Each edit saves a whole copy of the record, or of all the fields, in memory, and no copy is ever removed. When memory is nearly full, members' writes get 507, including deleting a record and opening a view. Restart with a larger `STET_MEMORY` to go on.
 
 ## What's proved and what's tested
@@ -93,10 +95,11 @@ The proofs take the server library's store and sign-in on trust, and are about c
 **Saved data** (src/state.stet). These are proved for every route, and are also checked at each change:
 - No route changes a saved version of a record or of the fields, or adds one in the past. The same goes for a view's definitions until the view is deleted.
 - Each edit of a record or a view is saved with the id of the member who made it, and the time and day of the change.
-- A new visit is saved with the current revision, time and day, and is never altered. Until the view is deleted, only its reader adds or drops one, and it's only dropped to make way for the visit 100 after it.
+- A new visit is saved with the current revision, time, day and mark, and is never altered. Until the view is deleted, only its reader adds or drops one, and it's never dropped while it's among their last 100, or one of those was opened with it as the mark.
+- Only its reader sets or deletes a mark, unless the view is deleted. A mark only moves forward, to a visit that's kept, and opening a view doesn't move it.
 - Only an administrator changes the fields, and no field or choice is removed, nor a field given another kind. Only its owner changes a view.
 
-It's also proved that a new store has the facts in src/invariants.stet, such as that each record has an id for the scan to find, and that every route keeps them. The proofs below rely on those. They aren't checked at run time, so they don't cover data that something else has edited.
+It's also proved that a new store has the facts in src/invariants.stet, such as that each record has an id for the scan to find and that a marked visit is always kept, and that every route keeps them. The proofs below rely on those. They aren't checked at run time, so they don't cover data that something else has edited.
 
 **A visit's records** (src/membership.stet, src/visit_routes.stet, src/stability.stet). Proved:
 - A visit lists a record exactly when the view's filter at that time matched the record's values at that time, for that reader and day. It lists each once, and sorting neither adds nor loses one.
@@ -107,7 +110,7 @@ It's also proved that a new store has the facts in src/invariants.stet, such as 
 These proofs use the code's own filters, groups and sorts. What each of those means is only tested.
 
 **Reports** (src/reports.stet, src/causes.stet, src/report_routes.stet, src/stability.stet). Proved:
-- A report between two visits that are kept is never refused while the reader may see the view.
+- A report between two visits that are kept is never refused while the reader may see the view. It starts from `since`, or else the mark that its visit was opened with, or else the visit before.
 - The earlier visit's records, plus the arrivals, minus the departures, are exactly the later visit's. Each change is real, no record is reported twice, and no change of group is missed.
 - A reply counts all of those changes, so `previous_total + arrived - left = total`. Its pages give each change once, and have the same counts and changes whenever they're read.
 - Every change since an earlier visit has a cause. It's a saved edit of that record or that view, or a midnight, between the two visits. It made the difference, and no edit or midnight after it did. If the clock was set back, the days between two edits are counted straight from one's day to the other's.
@@ -115,12 +118,19 @@ These proofs use the code's own filters, groups and sorts. What each of those me
 
 Only tested: whether a record's edit is called a creation, an edit or a deletion, the `fields` that it lists, `first_visit`, and that a report's text is the same each time.
 
+**Marks and the inbox** (src/marks.stet, src/tallies.stet, src/inbox_routes.stet, src/stability.stet). Proved:
+- Any visit that's kept can be marked, and the later of it and the old mark then stands. Setting or deleting a mark changes nothing else that's saved, so it alters no visit and drops none. What's proved above about serving a page or a report again holds whatever becomes of the mark.
+- Each entry in an inbox is a view that the reader may see and has marked, with their own mark.
+- If they open that view with no edit or midnight in between, its report starts from that mark, and has the entry's `previous_total`, `arrived`, `left`, `moved` and `total`.
+
+Only tested: `news`, that the inbox leaves out no followed view, its order and paging, and that old visits are dropped.
+
 **Private views** (src/privacy.stet, src/view_routes.stet, src/visits.stet). Proved:
-- Reading, replacing, deleting or opening someone else's private view, or reading your visits to it, their pages or their reports, is refused just as if there were no such view.
+- Reading, replacing, deleting or opening someone else's private view, reading your visits to it, their pages or their reports, or setting or deleting your mark on it, is refused just as if there were no such view.
 - `GET /views` lists only your own views and shared ones.
 - Whoever may see a view can open it, and its owner can replace it.
 
-Only tested, by playing a scene with and without the secret and comparing what others are sent: that no other reply shows that a view was created, edited or visited for as long as it stays private, whether a shared one was made private or deleted, or that someone else looked at a shared one. Nothing checks how long a reply takes. Once a view is shared again, its reports can show something of its private time (NOTES.md).
+Only tested, by playing a scene with and without the secret and comparing what others are sent: that no other reply shows that a view was created, edited or visited for as long as it stays private, whether a shared one was made private or deleted, or that someone else looked at a shared one, or moved or deleted their mark on it. Nothing checks how long a reply takes. Once a view is shared again, its reports can show something of its private time (NOTES.md).
 
 **Also only tested:**
 - That each handler passes on the real caller, reads its request correctly, saves the values that were sent, and writes the right JSON for values and groups.
@@ -128,4 +138,4 @@ Only tested, by playing a scene with and without the secret and comparing what o
 - Accounts, races, crashes and disk faults.
 - That a read's memory doesn't grow with the history (src/long_history.tests), and that the largest filters are read in time.
 
-src/main.tests compares pages, reports and causes with an independent model, and test/run.py runs the built server with a full list.
+src/main.tests compares pages, reports, causes and inboxes with an independent model, and test/run.py runs the built server with a full list.
