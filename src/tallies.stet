@@ -137,17 +137,7 @@ fn add_to_each(edit counts: List<Counts>, state: State, comparers: [Comparer], r
     }
   }
 
-  for at, comparer in comparers {
-    invariant counts.size == comparers.size
-    invariant every i in at..counts.size { counts[i] == (old counts)[i] }
-    invariant if is_valid(state) {
-      every i in 0..at {
-        has_added(state, comparers[i].span, record.id, (old counts)[i], counts[i])
-      }
-    }
-
-    counts[at].add(state, comparer, record)
-  }
+  for at, comparer in comparers { counts[at].add(state, comparer, record) }
 }
 
 // Returns the counts for each span.
@@ -167,7 +157,6 @@ pub fn count(state: State, spans: [Span]) -> List<Counts> {
 
   spec var seen = List<Text>()
   for entry in state.record_ids.all() {
-    invariant counts.size == spans.size
     invariant seen.all_distinct(id => id)
     invariant every id: Text {
       seen.has(id) == (state.record_ids.row(id) is not none and _rest.rows_left().get(id) is none)

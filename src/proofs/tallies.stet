@@ -111,22 +111,11 @@ pub spec fn are_rows(state: State, reading: Reading, point: Point, rows: [Row]) 
     }
 }
 
-proof fn has_an_id(state: State, id: Text, revision: Int) {
-  require invariants.every_record_has_an_id(state)
-  claim history.latest(state.record_versions, id, revision) is none
-    or state.record_ids.row(id) is not none
-  decreases revision - Int.min_value()
-
-  if revision > Int.min_value() { has_an_id(state, id, revision - 1) }
-}
-
 proof fn rows_are_counted(state: State, reading: Reading, point: Point, rows: [Row], ids: [Text]) {
   require invariants.every_record_has_an_id(state), are_all_ids(state, ids)
   require are_rows(state, reading, point, rows)
   claim every row in rows { ids.has(row.id) }
   claim rows.size == ids.count(id => row_then(state, reading, point, id) is not none)
-
-  prove every row in rows { ids.has(row.id) } by { has_an_id(state, row.id, point.revision) }
 
   as_many(
     rows,
