@@ -48,6 +48,7 @@ All but `/login` and `/healthz` need a token. An error is `{"error", "message"}`
 | `PATCH /members/:id` (admin) | `is_admin`, `is_disabled` |
 | `POST /fields` (admin) | `name`, `kind` (`text`, `number`, `date`, `choice` or `person`), `choices` |
 | `PATCH /fields/:id`, `POST /fields/:id/choices`, `PATCH /fields/:id/choices/:choice` (admin) | `name` |
+| `PUT /fields/:id/order` (admin) | `choices`, the id of each of a choice field's choices exactly once, first to last. It returns the field, and every reply lists them in that order from then on |
 | `POST /records`, `PATCH /records/:id` | `values`, by field name. A date is `YYYY-MM-DD`, a choice or a person is a name, and null empties a field |
 | `GET /records/:id`, `DELETE /records/:id` | |
 | `POST /views`, `PUT /views/:id` | `name`, and optionally `is_shared`, `filter`, `group`, `sort` |

@@ -62,8 +62,9 @@ test "a member replaces the password that they were given" {
 fn set_up_customer(name: Str) -> Customer {
   (root, member) = (scenes.log_in("root"), add_member(name))
   field = "\{\"name\":\"{name}\",\"kind\":\"choice\",\"choices\":[\"Yes\",\"No\"]}"
-  choices = "/fields/{root.post("/fields", field).int_at("id")}/choices"
-  expect root.patch("{choices}/0", `{"name":"Maybe"}`).status() == 200
+  id = root.post("/fields", field).int_at("id")
+  expect root.patch("/fields/{id}/choices/0", `{"name":"Maybe"}`).status() == 200
+  expect scenes.order_choices(root, id, [1, 0]).status() == 200
   for kind in ["number", "date", "person"] {
     expect root.post("/fields", "\{\"name\":\"{name} {kind}\",\"kind\":\"{kind}\"}").status() == 201
   }
@@ -78,7 +79,7 @@ fn set_up_customer(name: Str) -> Customer {
   expect member.get("{scenes.visit(member, view)}/changes").status() == 200
   Customer {
     people: [root, member],
-    refused: [(member, "POST PATCH /fields/*"), (member, "POST PATCH /members/*")],
+    refused: [(member, "POST PUT PATCH /fields/*"), (member, "POST PATCH /members/*")],
   }
 }
 

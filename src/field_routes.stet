@@ -3,7 +3,7 @@ import error
 import json { Json }
 import server/http { Created, Reply, Request, Response, SignedIn, Staff }
 import server/verbs { Verbs }
-import ./fields { Field, Kind, Name, Schema }
+import ./fields { FieldId, Kind, Name, Schema }
 import ./state { State, database }
 
 pub fn add_routes(edit router: http.Router<Text>) {
@@ -12,14 +12,16 @@ pub fn add_routes(edit router: http.Router<Text>) {
   router.write("PATCH /fields/:id", rename)
   router.write("POST /fields/:id/choices", add_choice)
   router.write("PATCH /fields/:id/choices/:choice", rename_choice)
+  router.write("PUT /fields/:id/order", put_in_order)
 }
 
 data ChoiceResponse is Json { id: Int, name: Text }
 data FieldResponse is Json { id: Int, name: Text, kind: Kind, choices: List<ChoiceResponse>? }
 
-fn show_field(id: Int, field: Field) -> FieldResponse {
+fn show_field(schema: Schema, id: FieldId) -> FieldResponse {
+  field = schema.fields[id]
   choices =
-    List.filled_by(field.choices.size, at => ChoiceResponse { id: at, name: field.choices[at] })
+    schema.choice_ids(id).map(choice => ChoiceResponse { id: choice, name: field.choices[choice] })
   FieldResponse {
     id,
     name: field.name,
@@ -31,8 +33,8 @@ fn show_field(id: Int, field: Field) -> FieldResponse {
 data FieldsResponse is Json { fields: List<FieldResponse> }
 
 fn list(_: SignedIn<Text>) -> FieldsResponse {
-  all = database.state().schema().fields
-  FieldsResponse { fields: List.filled_by(all.size, id => show_field(id, all[id])) }
+  schema = database.state().schema()
+  FieldsResponse { fields: List.filled_by(schema.fields.size, id => show_field(schema, id)) }
 }
 
 data NewField is Json { name: Name, kind: Kind, choices: List<Name> = [] }
@@ -43,7 +45,7 @@ fn create(admin: Staff<Text>, request: Request, new: NewField) -> Response {
     id = schema.add_field(new.name, new.kind)
     for choice in new.choices { schema.fields[id].add_choice(choice) }
     state.save_schema(schema)
-    Created(show_field(id, schema.fields[id])).respond()
+    Created(show_field(schema, id)).respond()
   })
 }
 
@@ -59,7 +61,7 @@ fn change_field(
   _ = error.found(schema.fields.get(id))
   change(edit schema)
   state.save_schema(schema)
-  show_field(id, schema.fields[id])
+  show_field(schema, id)
 }
 
 fn rename(admin: Staff<Text>, request: Request, id: Int, named: Named) -> Response {
@@ -86,5 +88,13 @@ fn rename_choice(
     field =
       change_field(edit state, id, schema => schema.fields[id].rename_choice(choice, named.name))
     http.json_of(200, field)
+  })
+}
+
+data NewOrder is Json { choices: List<Int> }
+
+fn put_in_order(admin: Staff<Text>, request: Request, id: Int, new: NewOrder) -> Response {
+  database.write(request, admin, (state, _) => {
+    http.json_of(200, change_field(edit state, id, schema => schema.put_in_order(id, new.choices)))
   })
 }

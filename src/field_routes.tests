@@ -1,5 +1,6 @@
-import server/scenarios
-import ./scenes { add_member, log_in, with_server }
+import tasks
+import server/scenarios { kill, start }
+import ./scenes { add_member, define_fields, log_in, order_choices, with_server }
 
 with scenarios
 
@@ -64,5 +65,93 @@ test "a field with 200 long choices is accepted from a client that escapes them"
     choices = List.filled_by(200, i => "\"{`\u044f`.repeat(60)} {i}\"").join(",")
     body = "\{\"name\":\"Client\",\"kind\":\"choice\",\"choices\":[{choices}]}"
     expect log_in("root").post("/fields", body).status() == 201
+  })
+}
+
+// Returns a line such as "Done 2, Open 0". `path` leads to a field's choices.
+fn choices_at(reply: scenarios.Reply, path: Str = "choices") -> Text {
+  lines = List.filled_by(reply.int_at("{path}.size"), i => {
+    "{reply.text_at("{path}.{i}.name")} {reply.int_at("{path}.{i}.id")}"
+  })
+
+  lines.join(", ")
+}
+
+test "every reply lists the choices in the order that an administrator gave them" {
+  with_server(() => {
+    define_fields()
+    root = log_in("root")
+    expect choices_at(order_choices(root, 1, [2, 0, 1])) == "Done 2, Open 0, Doing 1"
+    expect choices_at(root.patch("/fields/1", `{"name":"Phase"}`)) == "Done 2, Open 0, Doing 1"
+    expect choices_at(root.patch("/fields/1/choices/0", `{"name":"New"}`))
+      == "Done 2, New 0, Doing 1"
+    expect choices_at(root.post("/fields/1/choices", `{"name":"Stuck"}`))
+      == "Done 2, New 0, Doing 1, Stuck 3"
+
+    kill()
+    start([])
+    expect choices_at(root.get("/fields"), "fields.1.choices") == "Done 2, New 0, Doing 1, Stuck 3"
+    expect choices_at(order_choices(root, 1, [0, 1, 2, 3])) == "New 0, Doing 1, Done 2, Stuck 3"
+  })
+}
+
+test "an order that's refused changes nothing" {
+  with_server(() => {
+    define_fields()
+    (root, ann) = (log_in("root"), add_member("ann"))
+    expect root.post("/fields", `{"name":"Bare","kind":"choice"}`).int_at("id") == 5
+    expect order_choices(root, 5, []).status() == 200
+    expect order_choices(root, 1, [2, 0, 1]).status() == 200
+    before = ann.get("/fields").body
+
+    refusals: List<(Int, List<Int>, Int)> = [
+      (1, [0, 1], 400),
+      (1, [0, 1, 1], 400),
+      (1, [0, 1, 2, 2], 400),
+      (1, [0, 1, 3], 400),
+      (1, [0, 1, -1], 400),
+      (1, [0, 1, Int.max_value()], 400),
+      (5, [0], 400),
+      (0, [], 400),
+      (6, [], 404),
+      (-1, [], 404),
+      (100, [-1], 404),
+    ]
+
+    for (field, choices, status) in refusals {
+      expect order_choices(root, field, choices).status() == status
+      expect order_choices(ann, field, choices).status() == 403
+    }
+
+    // None of these is taken for the empty list, which this field would accept.
+    for body in ["", `{}`, `[]`, `{"choices":null}`, `{"choices":""}`] {
+      expect root.put("/fields/5/order", body).status() == 400
+    }
+
+    for body in [`{"choices":["0","1","2"]}`, `{"choices":[0,1,2.5]}`, `{"choices":[null,1,2]}`] {
+      expect root.put("/fields/1/order", body).status() == 400
+    }
+
+    expect order_choices(ann, 1, [0, 1, 2]).status() == 403
+    expect ann.get("/fields").body == before
+  })
+}
+
+test "a choice that's added while the field is put in order isn't lost" {
+  with_server(() => {
+    define_fields()
+    root = log_in("root")
+    statuses = simulate(only: [], () => tasks.map_index(2, i => {
+      if i == 0 { return order_choices(root, 1, [2, 0, 1]).status() }
+      root.post("/fields/1/choices", `{"name":"Stuck"}`).status()
+    }))
+
+    // If the choice came first, the order left it out.
+    expect (statuses, choices_at(root.get("/fields"), "fields.1.choices"))
+      == if statuses[0] == 200 {
+        ([200, 201], "Done 2, Open 0, Doing 1, Stuck 3")
+      } else {
+        ([400, 201], "Open 0, Doing 1, Done 2, Stuck 3")
+      }
   })
 }

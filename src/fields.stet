@@ -17,9 +17,19 @@ pub type FieldId = Int where 0 <= it < max_fields
 
 pub type Kind = text | number | date | choice | person
 
+// A choice's id is its position in `choices`, whatever order they've been put in.
 pub data Field { name: Name, kind: Kind, choices: List<Name> = [] }
 
-pub data Schema { fields: List<Field> = [] }
+// For each field that has been put in order, the place that each choice was given, by its id.
+pub data ChoiceOrder { places: Map<FieldId, List<Int>> = Map() }
+
+// A choice that hasn't been given a place is newer than all that have, so its id puts it last.
+pub fn ChoiceOrder.place_of(self, field: FieldId, choice: Int) -> Int {
+  places = @places.get(field) else return choice
+  places.get(choice) else choice
+}
+
+pub data Schema { fields: List<Field> = [], order: ChoiceOrder = ChoiceOrder {} }
 
 fn find_name(names: [Name], wanted: Str) -> Int? {
   key = unicode.name_key(wanted)
@@ -33,6 +43,8 @@ pub fn Schema.find(self, name: Str) -> FieldId? {
 pub fn Field.find_choice(self, name: Str) -> Int? { find_name(@choices, name) }
 
 fn name_taken() -> error.Error { error.conflict("That name is in use.", code: "name_taken") }
+
+fn has_no_choices() -> error.Error { error.bad_request("Only a choice field has choices.") }
 
 pub fn Schema.add_field(edit self, name: Name, kind: Kind) -> FieldId {
   claim if succeeds {
@@ -50,7 +62,7 @@ pub fn Schema.add_field(edit self, name: Name, kind: Kind) -> FieldId {
 pub fn Field.add_choice(edit self, name: Name) {
   claim if succeeds { @choices == old @choices + [name] }
 
-  if @kind is not :choice { fail error.bad_request("Only a choice field has choices.") }
+  if @kind is not :choice { fail has_no_choices() }
   if find_name(@choices, name) is not none { fail name_taken() }
   if @choices.size >= max_choices {
     fail error.conflict("A field can have at most {max_choices} choices.", code: "over_quota")
@@ -86,6 +98,31 @@ pub fn Field.rename_choice(edit self, choice: Int, name: Name) {
 
   check_rename(@choices, choice, name)
   @choices[choice] = name
+}
+
+// Returns the ids of the field's choices, first to last.
+pub fn Schema.choice_ids(self, id: FieldId) -> List<Int> {
+  List
+    .filled_by(@fields[id].choices.size, choice => choice)
+    .sorted_by(choice => @order.place_of(id, choice))
+}
+
+// `wanted` has the ids of all of the field's choices, first to last.
+pub fn Schema.put_in_order(edit self, id: FieldId, wanted: [Int]) {
+  if @fields[id].kind is not :choice { fail has_no_choices() }
+  if wanted.size != @fields[id].choices.size { fail not_each_choice_once() }
+
+  // The list has room for each choice just once, so if none is missing, it has nothing else.
+  var places = List<Int>()
+  for choice in 0..wanted.size {
+    places.push(wanted.find(choice) else fail not_each_choice_once())
+  }
+
+  @order.places[id] = places
+}
+
+fn not_each_choice_once() -> error.Error {
+  error.with_field(error.bad_request("must have the id of each choice exactly once"), "choices")
 }
 
 // Returns whether every id of a field or a choice in `earlier` is still valid, with the same kind.

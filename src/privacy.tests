@@ -24,6 +24,7 @@ fn work_around(edit worlds: Worlds, outsider: TestClient, secret_step: fn(edit W
   expect outsider.put(own, my_week).status() == 200
   expect outsider.get("{visit(outsider, own)}/changes").status() == 200
   expect log_in("root").post("/fields/1/choices", `{"name":"Secret plans"}`).status() == 201
+  expect scenes.order_choices(log_in("root"), 1, [3, 2, 0, 1]).status() == 200
   worlds.also_get(["/views?limit=1", "/inbox?limit=1"])
 }
 

@@ -1,5 +1,6 @@
 // Helpers for the tests that run the real server on a simulated network, disk and clock. Each of
 // those starts on Monday 2027-03-01, just after 09:00 UTC.
+import json
 import server/scenarios { TestClient, anonymous, as_user }
 import ./main
 
@@ -35,6 +36,10 @@ pub fn define_fields() {
 pub fn set_up_team() -> (TestClient, TestClient) {
   define_fields()
   (add_member("ann"), add_member("bo"))
+}
+
+pub fn order_choices(client: TestClient, field: Int, choices: [Int]) -> scenarios.Reply {
+  client.put("/fields/{field}/order", "\{\"choices\":{json.encode(choices)}}")
 }
 
 pub fn add_record(client: TestClient, values: Str) -> Text {

@@ -65,6 +65,12 @@ test "only an administrator changes the fields" {
   expect broken_by("root", state => state.save_schema(state.schema())) is none
   expect broken_by("ann", state => state.save_schema(state.schema()))
     == "only an administrator changes the fields"
+
+  var ordered = sample().schema()
+  ordered.put_in_order(0, [0])
+  expect broken_by("root", state => state.save_schema(ordered)) is none
+  expect broken_by("ann", state => state.save_schema(ordered))
+    == "only an administrator changes the fields"
 }
 
 test "a field keeps its id, its kind and its choices" {

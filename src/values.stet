@@ -11,7 +11,7 @@ pub type Value =
   | text(Frozen<Text>)  // shared, since each row of a view that's grouped by it holds it too
   | number(Number)
   | date(time.Date)
-  | choice(Int)  // a position in the field's choices
+  | choice(Int)  // its id, which says nothing of its place in the field's order
   | person(Person)
 
 // A field that's empty has no entry.
