@@ -75,7 +75,7 @@ A paged route takes `?limit=` (50, at most 200) and `?from=`, which is the `next
 
 A date can also be compared with `today`, `this_week` or `this_month`, with an optional offset in the same unit. So `equal` `this_week+1` is next week, and `less_than` `today` is overdue.
 
-**A group** is `{"field"}`. For a date, add `"by": "urgency"` to get the groups `overdue`, `today`, `this_week` and `later`. **A sort** is a list of `{"field", "descending"}`.
+**A group** is `{"field"}`. For a date, add `"by": "urgency"` to get the groups `overdue`, `today`, `this_week` and `later`. **A sort** is a list of `{"field", "descending"}`. Choices are grouped and sorted in their field's order, as it was when the visit was opened.
 
 **A cause's** `type` is `record_created`, `record_edited`, `record_deleted` or `view_edited`, with `by` and `at`, or `date_changed`, with the `date` that began. On a first visit everything arrives, with the cause `first_visit`.
 

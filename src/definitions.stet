@@ -1,7 +1,7 @@
 // What a view shows: which records, in which groups, and in what order.
 import time { Date }
 import unicode
-import ./fields { FieldId }
+import ./fields { ChoiceOrder, FieldId }
 import ./filters { Filter, Unit }
 import ./values { Value, Values }
 
@@ -41,23 +41,23 @@ pub fn Definition.group_of(self, record: Values, today: Date) -> Group {
 const folded_bytes = 200
 
 // The whole text comes last, so that only equal values tie, which keeps each group together.
-fn sort_key(value: Value) -> (Int, Text, Str) {
+fn sort_key(value: Value, field: FieldId, order: ChoiceOrder) -> (Int, Text, Str) {
   match value {
     :text(text) => (0, unicode.fold_simple(text.first_bytes(folded_bytes)), text)
     :number(number) => (number.units, "", "")
     :date(date) => (date.day_number(), "", "")
-    :choice(position) => (position, "", "")
+    :choice(id) => (order.place_of(field, id), "", "")
     :person(person) => (0, unicode.fold_simple(person.name), person.id)
   }
 }
 
 // Rows that tie stay in order, and those whose field is empty go last in either direction.
-fn sort_by_term(edit rows: List<Row>, term: SortTerm) {
+fn sort_by_term(edit rows: List<Row>, term: SortTerm, order: ChoiceOrder) {
   claim is_permutation(rows, old rows)
 
   if term.descending { rows.reverse() }
   rows.sort_by(row => match row.values.get(term.field) {
-    some(value) => (term.descending, sort_key(value))
+    some(value) => (term.descending, sort_key(value, term.field, order))
     none => (not term.descending, (0, "", ""))
   })
 
@@ -65,14 +65,14 @@ fn sort_by_term(edit rows: List<Row>, term: SortTerm) {
 }
 
 // Orders the rows by group, and then by each sort term. Rows that tie stay in order.
-pub fn Definition.arrange(self, edit rows: List<Row>) {
+pub fn Definition.arrange(self, edit rows: List<Row>, order: ChoiceOrder) {
   claim is_permutation(rows, old rows)
 
   // Each sort is stable, so the last one counts the most.
-  for term in reverse @sort { sort_by_term(edit rows, term) }
+  for term in reverse @sort { sort_by_term(edit rows, term, order) }
   Grouping { field, by } = @grouping else return
   match by {
-    :value => sort_by_term(edit rows, SortTerm { field })
+    :value => sort_by_term(edit rows, SortTerm { field }, order)
     :urgency => rows.sort_by_int(row => {
       if row.group is :urgency(_, urgency) { Int(urgency) } else { Urgency.all.size }
     })

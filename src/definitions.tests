@@ -11,7 +11,7 @@ fn arranged(definition: Definition, pairs: [(Value?, Value?)]) -> Text {
     rows.push(Row { id: "{at}", values: Frozen.of(record), group })
   }
 
-  definition.arrange(edit rows)
+  definition.arrange(edit rows, ChoiceOrder {})
   rows.map(row => row.id).join("")
 }
 
@@ -55,11 +55,31 @@ type SmallField = Int where 0 <= it <= 2
 type SmallValue = Int where 0 <= it <= 2
 type Terms = List<(SmallField, Bool)> where it.size <= 5
 
+// The order that a field was given, before any other choices were added, and the places that
+// result.
+table Shuffle | given: [Int] | places: [Int] {
+  untouched   | []           | [0, 1, 2]
+  early_swap  | [1, 0]       | [1, 0, 2]
+  late_swap   | [0, 2, 1]    | [0, 2, 1]
+  rotated     | [2, 0, 1]    | [1, 2, 0]
+  reversed    | [2, 1, 0]    | [2, 1, 0]
+}
+
 test "rows are in the order of one key, made of the group, each term and the position" (
   group: SmallField?,
   terms: Terms,
   records: List<[SmallValue?; 3]>,
+  shuffles: [Shuffle; 3],
 ) {
+  var schema = fields.Schema {}
+  for field, shuffle in shuffles {
+    _ = schema.add_field("field {field}", :choice)
+    for choice in 0..3 {
+      schema.fields[field].add_choice("choice {choice}")
+      if choice + 1 == shuffle.given.size { schema.put_in_order(field, shuffle.given) }
+    }
+  }
+
   definition = Definition {
     grouping: group.map(field => Grouping { field }),
     sort: terms.map(((field, descending)) => SortTerm { field, descending }),
@@ -78,16 +98,17 @@ test "rows are in the order of one key, made of the group, each term and the pos
       group: definition.group_of(record, date("2027-03-03")),
     })
 
+    places = List.filled_by(3, field => cells[field].map(n => shuffles[field].places[n]))
     var key = List<Int>()
-    if group is some(field) { key.push(cells[field] else 9) }
+    if group is some(field) { key.push(places[field] else 9) }
     for (field, descending) in terms {
-      key.push(cells[field].map(n => if descending { -n } else { Int(n) }) else 9)
+      key.push(places[field].map(n => if descending { -n } else { n }) else 9)
     }
 
     keys.push((key, at))
   }
 
-  definition.arrange(edit rows)
+  definition.arrange(edit rows, schema.order)
   expect rows.map(row => row.id) == keys.sorted().map(((_, at)) => "{at}")
 }
 

@@ -1,6 +1,9 @@
 import tasks
 import server/scenarios { kill, start }
-import ./scenes { add_member, define_fields, log_in, order_choices, with_server }
+import ./scenes {
+  add_member, add_record, add_view, define_fields, log_in, order_choices, titles, visit,
+  with_server,
+}
 
 with scenarios
 
@@ -153,5 +156,78 @@ test "a choice that's added while the field is put in order isn't lost" {
       } else {
         ([400, 201], "Open 0, Doing 1, Done 2, Stuck 3")
       }
+  })
+}
+
+// Saves a view with this group or sort, opens it, and returns its titles.
+fn titles_in(client: scenarios.TestClient, layout: Str) -> Text {
+  view = add_view(client, "\{\"name\":\"Board\",{layout}}")
+  titles(client.get("{visit(client, view)}/records"))
+}
+
+test "boards follow the way that the work flows" {
+  with_server(() => {
+    (root, ann) = (log_in("root"), add_member("ann"))
+    for (path, body) in [
+      ("/fields", `{"name":"Title","kind":"text"}`),
+      ("/fields", `{"name":"Status","kind":"choice","choices":["Open","Doing","Done"]}`),
+      ("/fields", `{"name":"Priority","kind":"choice","choices":["Low","High","Medium"]}`),
+      ("/fields/1/choices", `{"name":"Review"}`),
+    ] {
+      expect root.post(path, body).status() == 201
+    }
+
+    for values in [
+      `{"Title":"A","Status":"Done","Priority":"Low"}`,
+      `{"Title":"B","Status":"Open","Priority":"Medium"}`,
+      `{"Title":"C","Status":"Review","Priority":"High"}`,
+      `{"Title":"D","Priority":"High"}`,
+      `{"Title":"E","Status":"Open","Priority":"High"}`,
+      `{"Title":"F","Status":"Doing"}`,
+    ] {
+      _ = add_record(ann, values)
+    }
+
+    // Review goes before Done, and asking again gets the same reply.
+    status = `{"id":1,"name":"Status","kind":"choice","choices":[{"id":0,"name":"Open"},{"id":1,"name":"Doing"},{"id":3,"name":"Review"},{"id":2,"name":"Done"}]}`
+    for _ in 0..2 {
+      reply = order_choices(root, 1, [0, 1, 3, 2])
+      expect reply.status() == 200 and reply.body == status
+      expect ann.get("/fields").json_at("fields.1") == status
+      expect choices_at(ann.get("/fields"), "fields.2.choices") == "Low 0, High 1, Medium 2"
+    }
+
+    board = add_view(ann, `{"name":"Board","group":{"field":"Status"}}`)
+    page = ann.get("{visit(ann, board)}/records")
+    expect titles(page) == "B E F C A D"
+    expect List.filled_by(6, i => page.json_at("records.{i}.group.value")).join(" ")
+      == `"Open" "Open" "Doing" "Review" "Done" null`
+
+    expect order_choices(root, 2, [1, 2, 0]).status() == 200
+    expect titles_in(ann, `"sort":[{"field":"Priority"}]`) == "C D E B A F"
+    expect titles_in(ann, `"sort":[{"field":"Priority","descending":true}]`) == "A B C D E F"
+
+    // A choice that's renamed stays in its place, and a new one goes last.
+    standing = "Open 0, Doing 1, In review 3, Done 2, Dropped 4"
+    expect root.patch("/fields/1/choices/3", `{"name":"In review"}`).status() == 200
+    expect choices_at(root.post("/fields/1/choices", `{"name":"Dropped"}`)) == standing
+    kill()
+    start([])
+    listed = ann.get("/fields")
+    expect choices_at(listed, "fields.1.choices") == standing
+
+    for choices in ["[0,1,3,2]", "[0,1,3,2,2]", "[0,1,3,2,9]", "[]", `"x"`] {
+      expect root.put("/fields/1/order", "\{\"choices\":{choices}}").status() == 400
+    }
+
+    expect order_choices(root, 0, []).status() == 400
+    expect order_choices(root, 9, [0]).status() == 404
+    expect order_choices(ann, 1, [4, 2, 3, 1, 0]).status() == 403
+    expect ann.get("/fields").body == listed.body
+
+    expect choices_at(order_choices(root, 1, [4, 2, 3, 1, 0]))
+      == "Dropped 4, Done 2, In review 3, Doing 1, Open 0"
+    expect titles_in(ann, `"group":{"field":"Status"},"sort":[{"field":"Priority"}]`)
+      == "A C F E B D"
   })
 }

@@ -103,11 +103,12 @@ pub fn Reading.rows_at(self, state: State, point: Point) -> List<Row> {
   rows
 }
 
-// Returns the rows in the view's own order.
+// Returns the rows in the view's own order, with the choices in the order that they had then.
 pub fn Reading.arranged_at(self, state: State, point: Point) -> List<Row> {
   claim is_permutation(result, @rows_at(state, point))
 
   var rows = @rows_at(state, point)
-  views.definition_at(state, @view, point.revision).arrange(edit rows)
+  order = state.schema_at(point.revision).order
+  views.definition_at(state, @view, point.revision).arrange(edit rows, order)
   rows
 }

@@ -2,7 +2,8 @@ import tasks
 import server/scenarios { day, kill, start, wait }
 import ./main
 import ./scenes {
-  add_record, add_view, edit_record, log_in, my_week, set_up_team, titles, visit, with_server,
+  add_record, add_view, edit_record, log_in, my_week, order_choices, set_up_team, titles, visit,
+  with_server,
 }
 
 with scenarios
@@ -53,6 +54,35 @@ test "a page is the same after any edit, a rename, a new week and a crash" {
     kill()
     start([])
     expect ann.get(pages).body == first.body and ann.get("{pages}&from=2").body == second.body
+  })
+}
+
+test "a new order of choices shows from the next visit, and isn't a change to report" {
+  with_server(() => {
+    (ann, _) = set_up_team()
+    root = log_in("root")
+    for status in ["Open", "Doing", "Done"] {
+      _ = add_record(ann, "\{\"Title\":\"{status}\",\"Status\":\"{status}\"}")
+    }
+
+    layout = each(`"group":{"field":"Status"}`, `"sort":[{"field":"Status"}]`)
+    view = add_view(ann, "\{\"name\":\"Board\",{layout}}")
+    first = visit(ann, view)
+    expect scenes.mark(ann, view, 1).status() == 200
+    expect titles(ann.get("{first}/records?limit=1")) == "Open"
+    expect order_choices(root, 1, [2, 0, 1]).status() == 200
+    expect titles(ann.get("{first}/records?from=1")) == "Doing Done"
+
+    inbox = ann.get("/inbox")
+    expect ["arrived", "left", "moved", "news"].all(count => inbox.int_at("views.0.{count}") == 0)
+    second = visit(ann, view)
+    expect ann.get("{second}/changes").int_at("changes.size") == 0
+
+    expect order_choices(root, 1, [1, 2, 0]).status() == 200
+    kill()
+    start([])
+    expect [first, second, visit(ann, view)].map(path => titles(ann.get("{path}/records")))
+      == ["Open Doing Done", "Done Open Doing", "Doing Done Open"]
   })
 }
 
@@ -151,6 +181,24 @@ test "reports add up when a reader opens a view twice at once, while others edit
       paged = page_through(ann, path)
       expect paged.sorted() == had.keys().sorted() and seen.has(some((path, paged)))
     }
+  })
+}
+
+test "paging skips and repeats nothing while the choices are put in order" {
+  with_server(() => {
+    (ann, _) = set_up_team()
+    root = log_in("root")
+    ids = ["Open", "Doing", "Done"].map(status => add_record(ann, "\{\"Status\":\"{status}\"}"))
+    view = add_view(ann, `{"name":"Board","group":{"field":"Status"}}`)
+    seen = simulate(only: [], () => tasks.map_index(2, i => {
+      if i == 0 { return page_through(ann, visit(ann, view)) }
+      expect order_choices(root, 1, [2, 1, 0]).status() == 200
+      List<Text>()
+    }))
+
+    expect seen[0] == ids or seen[0] == ids.reversed()
+    expect page_through(ann, "{view}/visits/1") == seen[0]
+    expect page_through(ann, visit(ann, view)) == ids.reversed()
   })
 }
 
