@@ -4,7 +4,7 @@
 import json { Json }
 import time
 import server/scenarios { TestClient, day, kill, start, wait }
-import ./scenes { add_view, log_in, set_up_team, with_server }
+import ./scenes { add_view, log_in, order_choices, set_up_team, with_server }
 
 type Member = ann | bo
 type Status = open | doing | done
@@ -13,14 +13,25 @@ type Status = open | doing | done
 type Due = Int where 0 <= it <= 15
 data Task { owner: Member?, status: Status?, due: Due? }
 
-table Preset | filter: Str | layout: Str {
+table Preset | filter: Str  | layout: Str {
   my_week    | `{"all":[{"field":"Owner","op":"is_me"},{"field":"DUE","op":"equal","value":"this_week"}]}` | `"group":{"field":"Status"},"sort":[{"field":"DUE"}]`
   unfinished | `{"not":{"field":"Status","op":"equal","value":"Done"}}` | `"group":{"field":"DUE","by":"urgency"}`
   pressing   | `{"any":[{"field":"Owner","op":"is_empty"},{"field":"DUE","op":"at_most","value":"today+2"}]}` | `"sort":[{"field":"DUE","descending":true}]`
+  backwards  | `{"all":[]}` | `"sort":[{"field":"Status","descending":true}]`
 }
 
 // A deleted task is none. `event` is the cause that a report would give for what led to this world.
-data World { tasks: List<Task?> = [], preset: Preset, today: Int = 0, event: Text = "" }
+data World {
+  tasks: List<Task?> = [],
+  preset: Preset,
+  statuses: List<Status> = [:open, :doing, :done],
+  today: Int = 0,
+  event: Text = "",
+}
+
+fn World.place(self, status: Status) -> Int {
+  @statuses.find(status) else panic("each status has a place")
+}
 
 fn World.has(self, reader: Member, at: Int) -> Bool {
   some(some(task)) = @tasks.get(at) else return false
@@ -28,6 +39,7 @@ fn World.has(self, reader: Member, at: Int) -> Bool {
     :my_week => task.owner == reader and task.due is some(due) and due / 7 == @today / 7
     :unfinished => task.status != :done
     :pressing => task.owner is none or (task.due is some(due) and due <= @today + 2)
+    :backwards => true
   }
 }
 
@@ -35,8 +47,8 @@ fn World.has(self, reader: Member, at: Int) -> Bool {
 fn World.group(self, at: Int) -> (Int, Text) {
   some(some(task)) = @tasks.get(at) else return (0, "no such task")
   match @preset {
-    :my_week => task.status.map(it => (Int(it), "status \"{it}\"")) else (9, "status null")
-    :pressing => (0, "")
+    :my_week => task.status.map(it => (@place(it), "status \"{it}\"")) else (9, "status null")
+    :pressing | :backwards => (0, "")
     :unfinished => match task.due {
       none => (9, "due null")
       some(due) if due < @today => (0, `due "overdue"`)
@@ -47,18 +59,20 @@ fn World.group(self, at: Int) -> (Int, Text) {
   }
 }
 
+// An empty field goes last.
+fn World.place_in_group(self, at: Int) -> Int {
+  task = @tasks[at] else panic("only a task that exists is listed")
+  match @preset {
+    :my_week => task.due.map(due => Int(due)) else 99
+    :unfinished => 0
+    :pressing => task.due.map(due => -due) else 99
+    :backwards => task.status.map(status => -@place(status)) else 99
+  }
+}
+
 fn World.rows(self, reader: Member) -> List<Text> {
   matching = List.filled_by(@tasks.size, at => at).filter(at => @has(reader, at))
-  direction = match @preset {
-    :my_week => 1
-    :unfinished => 0
-    :pressing => -1
-  }
-
-  ordered = matching.sorted_by(at => {
-    (@group(at).0, (@tasks[at]?.due.map(due => Int(due)) else (99 * direction)) * direction, at)
-  })
-
+  ordered = matching.sorted_by(at => (@group(at).0, @place_in_group(at), at))
   ordered.map(at => "{at} {@group(at).1}")
 }
 
@@ -72,8 +86,8 @@ fn expected_report(worlds: [World], reader: Member) -> List<Text> {
     if had != has {
       while worlds[since - 1].has(reader, at) == has { since -= 1 }
       lines.push("{at} {if has { "arrived" } else { "left" }} {worlds[since].event}")
-    } else if has and before.group(at) != after.group(at) {
-      while worlds[since - 1].group(at) == after.group(at) { since -= 1 }
+    } else if has and before.group(at).1 != after.group(at).1 {
+      while worlds[since - 1].group(at).1 == after.group(at).1 { since -= 1 }
       lines.push("{at} moved {worlds[since].event}")
     }
   }
@@ -108,6 +122,7 @@ type Action =
   | redefine(Preset)
   | pass(Days)
   | rename
+  | put_first(Status)
   | crash
   | open(Member)
   | turn_page(Member)
@@ -275,6 +290,11 @@ fn Run.act(edit self, action: Action) {
       @due_name = if @due_name == "Due" { "DueRenamed" } else { "Due" }
       expect log_in("root").patch("/fields/3", "\{\"name\":\"{@due_name}\"}").status() == 200
     }
+    :put_first(status) => {
+      statuses = [status] + @now().statuses.filter(other => other != status)
+      expect order_choices(log_in("root"), 1, statuses.map(it => Int(it))).status() == 200
+      @worlds.push(World { ..@now(), statuses, event: "a new order is never a cause" })
+    }
     :crash => {
       kill()
       start([])
@@ -296,6 +316,7 @@ test "pages, reports, causes and inboxes agree with the model" (
   first: [Task; 4],
   follower: Member?,
   actions: Actions,
+  last_put_first: Status,
 ) with scenarios {
   set_time_limit(5m)
   with_server(() => {
@@ -310,6 +331,9 @@ test "pages, reports, causes and inboxes agree with the model" (
     }
 
     for action in actions { run.act(action) }
+
+    // Few runs would otherwise change the order while a reader still has pages to turn.
+    run.act(:put_first(last_put_first))
     for reader in Member.all {
       run.open(reader)
       run.finish_paging(reader)
