@@ -98,15 +98,22 @@ The proofs take the server library's store and sign-in on trust, and are about c
 - Each edit of a record or a view is saved with the id of the member who made it, and the time and day of the change.
 - A new visit is saved with the current revision, time, day and mark, and is never altered. Until the view is deleted, only its reader adds or drops one, and it's never dropped while it's among their last 100, or one of those was opened with it as the mark.
 - Only its reader sets or deletes a mark, unless the view is deleted. A mark only moves forward, to a visit that's kept, and opening a view doesn't move it.
-- Only an administrator changes the fields, and no field or choice is removed, nor a field given another kind. Only its owner changes a view.
+- Only an administrator changes the fields or the order of their choices, and no field or choice is removed, nor a field given another kind. Only its owner changes a view.
 
 It's also proved that a new store has the facts in src/invariants.stet, such as that each record has an id for the scan to find and that a marked visit is always kept, and that every route keeps them. The proofs below rely on those. They aren't checked at run time, so they don't cover data that something else has edited.
+
+**The order of choices** (src/fields.stet, src/field_routes.stet). Proved:
+- Whatever order is saved, the field that a reply gives lists each of its choices exactly once, with its own id and name.
+- An order is accepted exactly when it's for a choice field and has each of its ids once. The field then lists them in that order. No id or name changes, nor any other field's order, and a refusal changes nothing.
+
+Only tested: that a choice which is added later goes last, and that groups and sorts follow the order.
 
 **A visit's records** (src/membership.stet, src/visit_routes.stet, src/stability.stet). Proved:
 - A visit lists a record exactly when the view's filter at that time matched the record's values at that time, for that reader and day. It lists each once, and sorting neither adds nor loses one.
 - A page is never refused while its visit is kept and the reader may see the view. It has the next `limit` of those records, and the right `total`. Following `next` gives each record once.
-- Once a page has been served, it's served again just as it was, whatever is saved meanwhile, for as long as the visit is kept and the reader may see the view. That covers its records, their order, their values and the fields' names.
+- Once a page has been served, it's served again just as it was, whatever is saved meanwhile, even a new order of choices, for as long as the visit is kept and the reader may see the view. That covers its records, their order, their values and the fields' names.
 - Saving new names for the fields and choices leaves every view with the same records, in the same groups and order. The functions that add or rename one leave the others in their places (src/fields.stet).
+- Saving a new order of choices leaves every view with the same records, in the same groups.
 
 These proofs use the code's own filters, groups and sorts. What each of those means is only tested.
 
@@ -139,4 +146,4 @@ Only tested, by playing a scene with and without the secret and comparing what o
 - Accounts, races, crashes and disk faults.
 - That a read's memory doesn't grow with the history (src/long_history.tests), and that the largest filters are read in time.
 
-src/main.tests compares pages, reports, causes and inboxes with an independent model, and test/run.py runs the built server with a full list.
+src/main.tests compares pages, reports, causes and inboxes with an independent model, and the scripts in test/ run the built server with a full list.

@@ -19,6 +19,15 @@ data ChoiceResponse is Json { id: Int, name: Text }
 data FieldResponse is Json { id: Int, name: Text, kind: Kind, choices: List<ChoiceResponse>? }
 
 fn show_field(schema: Schema, id: FieldId) -> FieldResponse {
+  // Whatever order is saved, each choice is listed exactly once, with its own id and name.
+  claim (result.choices is not none) == (schema.fields[id].kind is :choice)
+  claim if result.choices is some(listed) {
+    ids = listed.map(choice => choice.id)
+    ids == schema.choice_ids(id)
+      and fields.has_each_choice_once(ids, schema.fields[id])
+      and every choice in listed { schema.fields[id].choices.get(choice.id) == choice.name }
+  }
+
   field = schema.fields[id]
   choices =
     schema.choice_ids(id).map(choice => ChoiceResponse { id: choice, name: field.choices[choice] })

@@ -51,6 +51,8 @@ pub fn Schema.add_field(edit self, name: Name, kind: Kind) -> FieldId {
     result == old @fields.size and @fields == old @fields + [Field { name, kind }]
   }
 
+  claim identical(@order, old @order)
+
   if @find(name) is not none { fail name_taken() }
   id = FieldId.of(@fields.size)
     else fail error.conflict("There can be at most {max_fields} fields.", code: "over_quota")
@@ -78,7 +80,7 @@ fn check_rename(names: [Name], at: Int, name: Name) {
 }
 
 pub fn Schema.rename_field(edit self, id: Int, name: Name) {
-  claim @extends(old self)
+  claim @extends(old self) and identical(@order, old @order)
   claim if succeeds {
     @fields.size == old @fields.size and every at, was in old @fields {
       @fields[at] == if at == id { Field { ..was, name } } else { was }
@@ -100,8 +102,23 @@ pub fn Field.rename_choice(edit self, choice: Int, name: Name) {
   @choices[choice] = name
 }
 
+// The list has the id of each of the field's choices exactly once, and nothing else.
+pub spec fn has_each_choice_once(ids: [Int], field: Field) -> Bool {
+  ids.size == field.choices.size
+    and ids.all_distinct(choice => choice)
+    and (every choice in ids { 0 <= choice < field.choices.size })
+    and every choice in 0..field.choices.size { ids.has(choice) }
+}
+
 // Returns the ids of the field's choices, first to last.
 pub fn Schema.choice_ids(self, id: FieldId) -> List<Int> {
+  claim has_each_choice_once(result, @fields[id])
+  claim every i in 0..result.size {
+    every j in 0..i {
+      @order.place_of(id, result[j]) <= @order.place_of(id, result[i])
+    }
+  }
+
   List
     .filled_by(@fields[id].choices.size, choice => choice)
     .sorted_by(choice => @order.place_of(id, choice))
@@ -109,16 +126,45 @@ pub fn Schema.choice_ids(self, id: FieldId) -> List<Int> {
 
 // `wanted` has the ids of all of the field's choices, first to last.
 pub fn Schema.put_in_order(edit self, id: FieldId, wanted: [Int]) {
+  claim succeeds == (@fields[id].kind is :choice and has_each_choice_once(wanted, @fields[id]))
+  claim if succeeds and @choice_ids(id) returns listed { listed == wanted }
+  claim if fails { identical(self, old self) }
+
+  // No choice's id or name changes, nor any other field's order.
+  claim identical(@fields, old @fields)
+  claim every other: FieldId {
+    other == id or @order.places.get(other) == (old @order).places.get(other)
+  }
+
   if @fields[id].kind is not :choice { fail has_no_choices() }
   if wanted.size != @fields[id].choices.size { fail not_each_choice_once() }
 
   // The list has room for each choice just once, so if none is missing, it has nothing else.
   var places = List<Int>()
   for choice in 0..wanted.size {
+    invariant places.size == choice and are_places_in(places, wanted)
+
     places.push(wanted.find(choice) else fail not_each_choice_once())
   }
 
+  proof places_fill_the_list(places, wanted)
   @order.places[id] = places
+  prove every at, choice in wanted { @order.place_of(id, choice) == at }
+  proof if @choice_ids(id) returns listed {
+    prove every choice in wanted { listed.has(choice) }
+    same_members_sorted(listed, wanted, (a, b) => @order.place_of(id, a) < @order.place_of(id, b))
+  }
+}
+
+spec fn are_places_in(places: [Int], ids: [Int]) -> Bool {
+  every choice, at in places { 0 <= at < ids.size and ids[at] == choice }
+}
+
+proof fn places_fill_the_list(places: [Int], ids: [Int]) {
+  require places.size == ids.size, are_places_in(places, ids)
+  claim every at, choice in ids { 0 <= choice < places.size and places[choice] == at }
+
+  pigeonhole_in_range(places, at => at, 0, ids.size)
 }
 
 fn not_each_choice_once() -> error.Error {

@@ -164,7 +164,7 @@ pub fn inbox_agrees_with_report(
 }
 
 // Renaming a field or a choice, or any other change to the fields, leaves each view with the same
-// records, in the same groups and the same order.
+// records, in the same groups. They're in the same order too, unless the choices' order changed.
 pub fn renaming_changes_no_view(
   edit state: State,
   schema: Schema,
@@ -176,20 +176,20 @@ pub fn renaming_changes_no_view(
 
   spec earlier = state
   then = Point { revision: state.revision, day }
-  before = reading.arranged_at(state, then)
+  old_order = state.schema().order
+  (had, before) = (reading.rows_at(state, then), reading.arranged_at(state, then))
   state.save_schema(schema)
   now = Point { revision: state.revision, day }
-  after = reading.arranged_at(state, now)
+  (has, after) = (reading.rows_at(state, now), reading.arranged_at(state, now))
 
   proof history.quiet_keeps_latest(state.definitions, reading.view, then.revision, now.revision)
   prove every id: Text {
     identical(row_then(earlier, reading, then, id), row_then(state, reading, now, id))
   }
 
-  proof same_members_sorted(
-    reading.rows_at(earlier, then),
-    reading.rows_at(state, now),
-    (a, b) => a.id < b.id,
+  proof same_members_sorted(had, has, (a, b) => a.id < b.id)
+  prove identical(state.schema_at(now.revision), schema)
+  proof_only(
+    identical(had, has) and if identical(schema.order, old_order) { identical(before, after) }
   )
-  proof_only(identical(before, after))
 }
