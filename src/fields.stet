@@ -149,6 +149,8 @@ pub fn Schema.put_in_order(edit self, id: FieldId, wanted: [Int]) {
 
   proof places_fill_the_list(places, wanted)
   @order.places[id] = places
+
+  // Each choice's place is its position in `wanted`, so sorting by place gives `wanted` again.
   prove every at, choice in wanted { @order.place_of(id, choice) == at }
   proof if @choice_ids(id) returns listed {
     prove every choice in wanted { listed.has(choice) }

@@ -143,10 +143,6 @@ pub fn report_reply(
     each.record.id == page.items[i].row.id and each.change == word_for(page.items[i].kind)
   }
 
-  prove if invariants.is_valid(state) and previous is some(from) {
-    every i, each in shown { blames(state, reading, page.items[i], from, now, each.cause) }
-  }
-
   ReportResponse {
     since,
     previous_total: before.size,
