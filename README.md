@@ -91,16 +91,21 @@ An inbox scans the list once for its whole page, and tries each view's filter tw
 
 ## What's proved and what's tested
 
-The proofs take the server library's store and sign-in on trust, and are about calls that return, so they don't rule out a panic, a timeout or running out of memory.
+All the proofs share these gaps:
+- They take the server library's store and sign-in on trust.
+- They don't rule out a panic, a timeout, a busy server or full memory. So a request that's "never refused" can still get 504, 429 or 507.
+- They use the code's own filters, groups, sorts and calendar. What a filter matches, which group and place a record gets, and which day it is are only tested.
+- Except under "Saved data", they're about the functions that the handlers call. It's only tested that a handler reads its request correctly, passes on the real caller, saves what was sent, and writes the right JSON for values and groups.
 
 **Saved data** (src/state.stet). These are proved for every route, and are also checked at each change:
 - No route changes a saved version of a record or of the fields, or adds one in the past. The same goes for a view's definitions until the view is deleted.
-- Each edit of a record or a view is saved with the id of the member who made it, and the time and day of the change.
-- A new visit is saved with the current revision, time, day and mark, and is never altered. Until the view is deleted, only its reader adds or drops one, and it's never dropped while it's among their last 100, or one of those was opened with it as the mark.
-- Only its reader sets or deletes a mark, unless the view is deleted. A mark only moves forward, to a visit that's kept, and opening a view doesn't move it.
+- Each edit of a record or a view is saved with the id of the member who made it, and the time and day of the change. That it has their name too, which reports show as `by`, is only tested.
+- A new visit is saved with the current revision, time, day and mark, and is never altered. Only its reader adds or drops one, unless the view is deleted.
+- While a view exists, each reader's last 100 visits are kept. So is any visit that was the mark when one of those was opened.
+- Only its reader sets or deletes a mark, unless the view is deleted. Until it's deleted, a mark only moves forward, to a visit that's kept. Opening a view doesn't move it.
 - Only an administrator changes the fields or the order of their choices, and no field or choice is removed, nor a field given another kind. Only its owner changes a view.
 
-It's also proved that a new store has the facts in src/invariants.stet, such as that each record has an id for the scan to find and that a marked visit is always kept, and that every route keeps them. The proofs below rely on those. They aren't checked at run time, so they don't cover data that something else has edited.
+The proofs below rely on the facts in src/invariants.stet, such as that a marked visit is always kept. It's proved that a new store has them, and that every route keeps them. They aren't checked at run time, so they don't cover data that something else has edited.
 
 **The order of choices** (src/fields.stet, src/field_routes.stet). Proved:
 - Whatever order is saved, the field that a reply gives lists each of its choices exactly once, with its own id and name.
@@ -112,38 +117,39 @@ Only tested: that a choice which is added later goes last, and that groups and s
 - A visit lists a record exactly when the view's filter at that time matched the record's values at that time, for that reader and day. It lists each once, and sorting neither adds nor loses one.
 - A page is never refused while its visit is kept and the reader may see the view. It has the next `limit` of those records, and the right `total`. Following `next` gives each record once.
 - Once a page has been served, it's served again just as it was, whatever is saved meanwhile, even a new order of choices, for as long as the visit is kept and the reader may see the view. That covers its records, their order, their values and the fields' names.
-- Saving new names for the fields and choices leaves every view with the same records, in the same groups and order. The functions that add or rename one leave the others in their places (src/fields.stet).
+- Renaming a field or a choice leaves every view with the same records, in the same groups and order. Adding or renaming one changes no other's id or name (src/fields.stet).
 - Saving a new order of choices leaves every view with the same records, in the same groups.
-
-These proofs use the code's own filters, groups and sorts. What each of those means is only tested.
 
 **Reports** (src/reports.stet, src/causes.stet, src/report_routes.stet, src/stability.stet). Proved:
 - A report between two visits that are kept is never refused while the reader may see the view. It starts from `since`, or else the mark that its visit was opened with, or else the visit before.
 - The earlier visit's records, plus the arrivals, minus the departures, are exactly the later visit's. Each change is real, no record is reported twice, and no change of group is missed.
 - A reply counts all of those changes, so `previous_total + arrived - left = total`. Its pages give each change once, and have the same counts and changes whenever they're read.
-- Every change since an earlier visit has a cause. It's a saved edit of that record or that view, or a midnight, between the two visits. It made the difference, and no edit or midnight after it did. If the clock was set back, the days between two edits are counted straight from one's day to the other's.
+- Every change since an earlier visit has a cause. It's a saved edit of that record or that view, or a midnight, between the two visits. It's the last one that brought the record in, took it out or changed its group. So undoing an edit can take the blame from an earlier one (REVIEWS.md). If the clock was set back, going back a day counts as a midnight.
 - The reply names that cause: whether it was the record or the view, with its `by` and `at`, or else its `date`.
 
-Only tested: whether a record's edit is called a creation, an edit or a deletion, the `fields` that it lists, `first_visit`, and that a report's text is the same each time.
+Only tested: whether a record's edit is called a creation, an edit or a deletion, the `fields` that it lists, the values and groups shown with a change (including `from_group`), `first_visit`, and that a report's text is the same each time.
 
 **Marks and the inbox** (src/marks.stet, src/tallies.stet, src/inbox_routes.stet, src/stability.stet). Proved:
 - Any visit that's kept can be marked, and the later of it and the old mark then stands. Setting or deleting a mark changes nothing else that's saved, so it alters no visit and drops none. What's proved above about serving a page or a report again holds whatever becomes of the mark.
 - Each entry in an inbox is a view that the reader may see and has marked, with their own mark.
-- If they open that view with no edit or midnight in between, its report starts from that mark, and has the entry's `previous_total`, `arrived`, `left`, `moved` and `total`.
+- If they open that view at that same moment, its report starts from that mark, and has the entry's `previous_total`, `arrived`, `left`, `moved` and `total`.
 
 Only tested: `news`, that the inbox leaves out no followed view, its order and paging, and that old visits are dropped.
 
 **Private views** (src/privacy.stet, src/view_routes.stet, src/visits.stet). Proved:
-- Reading, replacing, deleting or opening someone else's private view, reading your visits to it, their pages or their reports, or setting or deleting your mark on it, is refused just as if there were no such view.
+- A request about someone else's private view is refused just as if there were no such view. That covers reading, replacing, deleting and opening it, and your own visits, pages, reports and mark.
 - `GET /views` lists only your own views and shared ones.
 - Whoever may see a view can open it, and its owner can replace it.
 
-Only tested, by playing a scene with and without the secret and comparing what others are sent: that no other reply shows that a view was created, edited or visited for as long as it stays private, whether a shared one was made private or deleted, or that someone else looked at a shared one, or moved or deleted their mark on it. Nothing checks how long a reply takes. Once a view is shared again, its reports can show something of its private time (NOTES.md).
+It's only tested that no other reply tells you:
+- That someone else's view was created, edited or visited, for as long as it stays private.
+- Whether a shared view that's gone was made private or deleted.
+- That someone else looked at a shared view, or moved or deleted their mark on it.
+
+Nothing checks what a reply's timing gives away. Once a view is shared again, its reports can show something of its private time (NOTES.md).
 
 **Also only tested:**
-- That each handler passes on the real caller, reads its request correctly, saves the values that were sent, and writes the right JSON for values and groups.
-- Which day it is in the time zone.
 - Accounts, races, crashes and disk faults.
-- That a read's memory doesn't grow with the history (src/long_history.tests), and that the largest filters are read in time.
+- That a read's memory doesn't grow with the history (src/long_history.tests), and that the largest filters are read in time on ordinary text. REVIEWS.md has two reads that time out.
 
 src/main.tests compares pages, reports, causes and inboxes with an independent model, and the scripts in test/ run the built server with a full list.
