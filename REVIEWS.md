@@ -58,6 +58,13 @@ On the built server, with four cores, unless it says "in a scene".
 - Sorting 100,000 texts that share their first 16 KB, which takes 4 s, or 14 s with a group and five terms. Sixteen slow inboxes at once, beside which another member's reads took under a second.
 - Members' names that look alike, administrators who demote themselves or the first one, `ADMIN_NAME` set to an existing member, names of 300 KB, 7,000 levels of filter, and paging `GET /views` while views are deleted.
 
+On 2027-01-07 I saw bug 1's long filter, bug 2's 2,000 readers and bug 3 again on a fresh build. I also tried these, and found nothing more:
+- Two administrators who demote or disable each other at once, 40 times. Exactly one succeeded each time.
+- One `Idempotency-Key` from two members, on two routes, and twelve times at once.
+- Paging `GET /views` and the inbox past 50,000 of other members' private views. No page or cursor gave one away.
+- 100 fields of 200 choices, with 80-character names in Russian, Vietnamese, Greek and Korean. A record that set them all took at most 0.5 s.
+- A data file that can't grow, under six writers. They got 507, and a restart had exactly the records that were acknowledged.
+
 ### Bugs
 **1. An inbox gets slower with each day since the reader's own edits, until it gets 504, though nothing else has happened.**
 
