@@ -1,5 +1,5 @@
 import tasks
-import server/scenarios { Reply, TestClient, day, kill, start, wait }
+import server/scenarios { Reply, TestClient, day, kill, move_clock, start, wait }
 import ./scenes { add_record, add_view, edit_record, log_in, mark, set_up_team, visit, with_server }
 
 with scenarios
@@ -212,5 +212,30 @@ test "an edit that races with opening and marking is in the marked visit or in t
 
     read = ann.get("{view}/visits/2/changes").int_at("arrived")
     expect read + ann.get("/inbox").int_at("views.0.news") == 1
+  })
+}
+
+const count_names: List<Text> = ["previous_total", "arrived", "left", "moved", "total"]
+
+// Reads the inbox, whose one entry is for this view, and then opens the view at once.
+fn expect_inbox_is_report(client: TestClient, view: Str) {
+  inbox = client.get("/inbox")
+  changes = client.get("{visit(client, view)}/changes")
+  expect count_names.map(name => inbox.int_at("views.0.{name}"))
+    == count_names.map(name => changes.int_at(name))
+}
+
+fn wait_until_midnight() { wait(day - Duration.from_ms(Clock.now().ms() % day.ms())) }
+
+test "the inbox and the report use the same day after the clock is set back across midnight" {
+  with_server(() => {
+    (ann, _) = set_up_team()
+    _ = add_record(ann, `{"Due":"2027-03-01"}`)
+    view = follow_new(ann, overdue)
+    wait_until_midnight()
+    wait(5s)
+    _ = add_record(ann, `{"Title":"Another"}`)
+    move_clock(-40s)
+    expect_inbox_is_report(ann, view)
   })
 }
