@@ -10,7 +10,7 @@ None.
 4. Renaming a field never changes what my view matches.
 5. Nobody else sees a view of mine while it's private, changes any view of mine, or uses up my report by looking.
 6. Only an administrator changes the fields, or the order of their choices.
-7. My inbox gives exactly the counts of the report that I'd get by opening the view at that moment. Both start from my mark, however often I've looked since.
+7. My inbox gives exactly the counts of the report that I'd get by opening the view at that moment, whatever the clock has done. Both start from my mark, however often I've looked since.
 8. Moving or deleting my mark never changes a page or a report of a visit that I've already opened.
 9. Nobody else sees or moves my marks, and my inbox shows nothing of anyone else's private view.
 10. However often a field is put in order, it lists each of its choices exactly once, with the id and the name that it had.
@@ -26,6 +26,7 @@ None.
 - Names of fields and choices ignore case. A request uses the names of the moment, and a visit shows those that it was opened with.
 - A text can't be "". Null empties a field.
 - The whole list has one time zone, and weeks run from Monday to Sunday.
+- Edits, visits and inboxes all go by the machine's clock, even when it's set back.
 - An empty field passes no test but `is_empty`, so `not` of any other test matches it.
 - `equal` and groups tell "Tea" from "tea". Sorting ignores case in a text's first 200 bytes, and is otherwise by code point.
 - Choices are grouped and sorted in their field's order, and people by name. Empty fields go last in either direction, and ties go in the order that the records were created.

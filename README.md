@@ -99,8 +99,8 @@ All the proofs share these gaps:
 
 **Saved data** (src/state.stet). These are proved for every route, and are also checked at each change:
 - No route changes a saved version of a record or of the fields, or adds one in the past. The same goes for a view's definitions until the view is deleted.
-- Each edit of a record or a view is saved with the id of the member who made it, and the time and day of the change. That it has their name too, which reports show as `by`, is only tested.
-- A new visit is saved with the current revision, time, day and mark, and is never altered. Only its reader adds or drops one, unless the view is deleted.
+- Each edit of a record or a view is saved with the id of the member who made it, and the time and day of the change. The time is only proved to within a minute before the store's own, which stands still when the clock is set back a little. That it has their name too, which reports show as `by`, is only tested.
+- A new visit is saved with the current revision, time (to within that minute), day and mark, and is never altered. Only its reader adds or drops one, unless the view is deleted.
 - While a view exists, each reader's last 100 visits are kept. So is any visit that was the mark when one of those was opened.
 - Only its reader sets or deletes a mark, unless the view is deleted. Until it's deleted, a mark only moves forward, to a visit that's kept. Opening a view doesn't move it.
 - Only an administrator changes the fields or the order of their choices, and no field or choice is removed, nor a field given another kind. Only its owner changes a view.
@@ -134,7 +134,7 @@ Only tested: whether a record's edit is called a creation, an edit or a deletion
 - Each entry in an inbox is a view that the reader may see and has marked, with their own mark.
 - If they open that view at that same moment, its report starts from that mark, and has the entry's `previous_total`, `arrived`, `left`, `moved` and `total`.
 
-Only tested: `news`, that the inbox leaves out no followed view, its order and paging, and that old visits are dropped.
+Only tested: `news`, that an inbox and a visit at the same moment have the same day, that the inbox leaves out no followed view, its order and paging, and that old visits are dropped.
 
 **Private views** (src/privacy.stet, src/view_routes.stet, src/visits.stet). Proved:
 - A request about someone else's private view is refused just as if there were no such view. That covers reading, replacing, deleting and opening it, and your own visits, pages, reports and mark.

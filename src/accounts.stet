@@ -16,11 +16,8 @@ import ./values { Person }
 // Says who is making this change, and when.
 pub fn stamp(tx: Tx) -> Stamp {
   member = tx.members.get(tx.user_id) else panic("whoever is signed in is a member")
-  Stamp {
-    by: Person { name: member.name, id: tx.user_id },
-    at: tx.now,
-    day: calendar.day_of(tx.now),
-  }
+  at = calendar.time_of_change(tx.now)
+  Stamp { by: Person { name: member.name, id: tx.user_id }, at, day: calendar.day_of(at) }
 }
 
 pub fn add_routes(edit router: http.Router<Text>) {

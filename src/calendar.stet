@@ -9,3 +9,17 @@ pub fn zone_from_settings() -> Zone {
 }
 
 pub fn day_of(moment: Moment) -> time.Date { settings.Given<Zone>.get().to_local(moment).date }
+
+// When the machine's clock is set back by up to this much, `tx.now` stands still.
+const max_standstill = 1m
+
+// Returns the time to save with a change. It's the machine's, since that's all that a read can see,
+// and an inbox has to have the day that a visit would get.
+pub fn time_of_change(tx_now: Moment) -> Moment {
+  min(max(Clock.now(), tx_now - max_standstill), tx_now)
+}
+
+// Returns whether a change whose `tx.now` is this could be made at that time and on that day.
+pub fn is_now(tx_now: Moment, at: Moment, day: time.Date) -> Bool {
+  tx_now - max_standstill <= at <= tx_now and day == day_of(at)
+}

@@ -1,6 +1,7 @@
 // Tables that keep every version of a thing, so that it can be read as it stood at any revision.
 import time
 import server/store
+import ./calendar
 import ./values { Person }
 
 // Who made an edit, and when. The day is saved too, so that a change of time zone can't move it.
@@ -92,17 +93,17 @@ pub fn are_edits_by<T: Copy + Owned + Equal>(
   history.all_new_values(before, version => version.stamp.by.id, id => id == member)
 }
 
-// Returns whether each version that was added since `before` is stamped with this moment and day.
+// Returns whether each version that was added since `before` is stamped with the time and the day
+// of the change that added it.
 pub fn are_edits_at<T: Copy + Owned + Equal>(
   history: History<T>,
   before: History<T>,
-  now: Moment,
-  today: time.Date,
+  tx_now: Moment,
 ) -> Bool {
   history.all_new_values(
     before,
     version => (version.stamp.at, version.stamp.day),
-    ((at, day)) => at == now and day == today,
+    ((at, day)) => calendar.is_now(tx_now, at, day),
   )
 }
 

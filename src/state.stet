@@ -115,9 +115,8 @@ pub State is saved_state.Stored {
     kept_is_signed = tx.keeps_rule("an edit names the member who made it", is_signed)
     proved require kept_is_signed
 
-    today = calendar.day_of(tx.now)
-    is_dated = history.are_edits_at(record_versions, before.record_versions, tx.now, today)
-      and history.are_edits_at(definitions, before.definitions, tx.now, today)
+    is_dated = history.are_edits_at(record_versions, before.record_versions, tx.now)
+      and history.are_edits_at(definitions, before.definitions, tx.now)
     kept_is_dated = tx.keeps_rule("an edit is dated when it's made", is_dated)
     proved require kept_is_dated
 
@@ -151,7 +150,7 @@ pub State is saved_state.Stored {
     // on another day would hide news.
     is_of_now = visits.all_changes(before.visits, (_, _, saved) => {
       visit = saved else return true
-      visit.point.revision == revision and visit.opened_at == tx.now and visit.point.day == today
+      visit.point.revision == revision and calendar.is_now(tx.now, visit.opened_at, visit.point.day)
     })
 
     kept_is_of_now = tx.keeps_rule("a new visit is of the list as it stands now", is_of_now)

@@ -92,6 +92,9 @@ test "an edit names the member who made it" {
 test "an edit is dated when it's made" {
   wrong = each(
     history.Stamp { ..stamp("ann"), at: stamp("ann").at + 1s },
+    history.Stamp { ..stamp("ann"), at: stamp("ann").at - 1s },
+    history.Stamp { ..stamp("ann", "2027-02-28"), at: stamp("ann").at - 61s },
+    history.Stamp { ..stamp("ann"), day: date("2027-02-28") },
     history.Stamp { ..stamp("ann"), day: date("2027-03-02") },
   )
   rule = "an edit is dated when it's made"
@@ -169,6 +172,7 @@ test "a new visit is of the list as it stands now" {
     Visit { ..now, point: Point { ..now.point, revision: 4 } },
     Visit { ..now, point: Point { ..now.point, day: date("2027-03-02") } },
     Visit { ..now, opened_at: now.opened_at + 1s },
+    Visit { point: Point { ..now.point, day: date("2027-02-28") }, opened_at: now.opened_at - 61s },
   )
   expect broken_by("bo", state => state.visits.insert(("v1", "bo", 2), wrong))
     == "a new visit is of the list as it stands now"
