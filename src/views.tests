@@ -1,4 +1,7 @@
+import ./marks
+import ./membership { Reading }
 import ./samples { stamp }
+import ./visits
 
 test "each member can have 200 views" {
   var state = State {}
@@ -18,4 +21,49 @@ test "an edit of just a view's group or sort is saved" {
   )
   update(edit state, "v", stamp("ann"), Draft { ..draft, definition })
   expect definition_at(state, "v", state.revision).value == definition
+}
+
+// Each thing that gives a view more rows, and can happen any number of times.
+type Use = visit | follow | redefine
+
+fn use_often(edit state: State, id: Str, use: Use, times: Int) {
+  for n in 0..times {
+    match use {
+      :visit => _ = visits.open(edit state, id, stamp("reader {n / 100}"))
+      :follow => {
+        number = visits.open(edit state, id, stamp("follower {n}"))
+        _ = marks.advance(edit state, Reading { view: id, reader: "follower {n}" }, number)
+      }
+      :redefine => {
+        definition = Definition {
+          sort: [definitions.SortTerm { field: 0, descending: n % 2 == 0 }],
+        }
+
+        update(edit state, id, stamp("ann"), Draft { name: "All", is_shared: true, definition })
+      }
+    }
+  }
+}
+
+fn row_count(state: State) -> Int {
+  state.definitions.size() + state.visits.size() + state.marks.size()
+}
+
+// A change has a fixed amount of CPU time, which `stet doc STORE.long` puts at this many rows.
+const max_rows_in_a_change = 10_000
+
+test "deleting a view fits in one change, however it has been used" {
+  var state = State {}
+  create(edit state, "v", stamp("ann"), Draft {
+    name: "All",
+    is_shared: true,
+    definition: Definition {},
+  })
+
+  use_often(edit state, "v", each(Use.all), max_rows_in_a_change + 1)
+
+  before = row_count(state)
+  delete(edit state, "ann", "v")
+  expect before - row_count(state) <= max_rows_in_a_change
+  expect visible(state, "ann", "v") fails error.Error { status: 404, .. }
 }
