@@ -14,6 +14,7 @@ None.
 8. Moving or deleting my mark never changes a page or a report of a visit that I've already opened.
 9. Nobody else sees or moves my marks, and my inbox shows nothing of anyone else's private view.
 10. However often a field is put in order, it lists each of its choices exactly once, with the id and the name that it had.
+11. I can delete my view, however much it has been read or edited.
 
 ## Other rules
 - Everyone who's signed in sees the whole list, so only an administrator adds members.
@@ -41,7 +42,7 @@ None.
 - My last 100 visits to a view are kept, and so is each visit that was the mark when one of those was opened. So a mark never expires.
 - A visit that's no longer kept gets 410, and so does a report that starts from it. An old marked visit's own report can be one of those.
 - Marking a visit that's no longer kept gets 410, even if it's before the mark.
-- A view is private until it's shared, even from administrators. While it's private, other readers' visits and marks get 404, and their inboxes leave it out. Deleting it deletes its visits and marks.
+- A view is private until it's shared, even from administrators. While it's private, other readers' visits and marks get 404, and their inboxes leave it out. Deleting it deletes its visits and marks. They get 404 at once, though a much-used view's take a while to leave the store.
 - Sharing a view again shares its past. Its readers get their visits and marks back, and a report covers the time when it was private. It never shows a definition from then, but it can blame an edit from then, and so tell which of the reported records that definition matched.
 - An administrator can't change their own access. Accounts are disabled, and never renamed or removed. A disabled member's shared views stay, and records can still name them.
 - A member's name may be an e-mail address, which nobody checks.

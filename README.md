@@ -139,7 +139,7 @@ Only tested: `news`, that an inbox and a visit at the same moment have the same 
 **Private views** (src/privacy.stet, src/view_routes.stet, src/visits.stet). Proved:
 - A request about someone else's private view is refused just as if there were no such view. That covers reading, replacing, deleting and opening it, and your own visits, pages, reports and mark.
 - `GET /views` lists only your own views and shared ones.
-- Whoever may see a view can open it, and its owner can replace it.
+- Whoever may see a view can open it, and its owner can replace or delete it.
 
 It's only tested that no other reply tells you:
 - That someone else's view was created, edited or visited, for as long as it stays private.
@@ -150,6 +150,7 @@ Nothing checks what a reply's timing gives away. Once a view is shared again, it
 
 **Also only tested:**
 - Accounts, races, crashes and disk faults.
+- That deleting a view takes little time, however much it was used, and that its visits, marks and definitions are then removed in the background.
 - That a read's memory doesn't grow with the history (src/long_history.tests), and that the largest filters are read in time on ordinary text. REVIEWS.md has two reads that time out.
 
-src/main.tests compares pages, reports, causes and inboxes with an independent model, and the scripts in test/ run the built server with a full list.
+src/main.tests compares pages, reports, causes and inboxes with an independent model, and the scripts in test/ run the built server with a full list. slow/delete_view.py takes a few minutes, so run it by hand.

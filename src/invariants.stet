@@ -29,8 +29,8 @@ pub spec fn views_are_defined(state: State) -> Bool {
   }
 }
 
-// A visit's revision isn't still to come, nor from before its view was made. No visit outlasts its
-// view.
+// A visit's revision isn't still to come, nor from before its view was made. A visit that has
+// outlasted its view is due to be removed.
 pub spec fn visits_are_of_the_past(state: State) -> Bool {
   every view: Text {
     every reader: Text {
@@ -38,7 +38,7 @@ pub spec fn visits_are_of_the_past(state: State) -> Bool {
         if state.visits.row((view, reader, number)) is some(visit) {
           visit.point.revision <= state.revision
             and history.exists_at(state.definitions, view, visit.point.revision)
-            and state.views.row(view) is not none
+            and (state.views.row(view) is not none or state.deleted_views.row(view) is not none)
         }
       }
     }
@@ -73,7 +73,7 @@ pub spec fn visits_are_numbered_from_1(state: State) -> Bool {
   }
 }
 
-// A mark never expires. Since no visit outlasts its view, no mark does.
+// A mark never expires. So a deleted view's marks are due to be removed too.
 pub spec fn marked_visits_are_kept(state: State) -> Bool {
   every view: Text {
     every reader: Text {

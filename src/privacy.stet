@@ -28,7 +28,7 @@ fn carry_out(edit state: State, view: Str, stamp: Stamp, ask: Ask) {
   match ask {
     :show => _ = view_routes.show_view(state, reading.reader, view)
     :replace(draft) => views.update(edit state, view, stamp, draft)
-    :delete => views.delete(edit state, reading.reader, view)
+    :delete => views.delete(edit state, view, stamp)
     :open => _ = visits.open(edit state, view, stamp)
     :list_visits => _ = visit_routes.list_reply(state, reading)
     :page(number, wanted) => _ = visit_routes.page_reply(state, reading, number, wanted)

@@ -31,6 +31,9 @@ pub type State {
 
   // The number of the visit that's marked as read, by view and reader.
   pub marks: store.Table<(Text, Text), Int> = store.Table(),
+
+  // The deleted views that still have definitions, visits or marks, and when to remove more.
+  pub deleted_views: store.Table<Text, Moment, store.InMemory, DeletedViewIndexes> = store.Table(),
 }
 
 pub State is store.Tables
@@ -39,6 +42,12 @@ pub data ViewIndexes { owner: store.Index<Text> }
 
 pub ViewIndexes is store.Indexes<Text, View> {
   fn add_keys(edit self, _id: Text, view: View) { @owner.add(view.owner.id) }
+}
+
+pub data DeletedViewIndexes { due: store.Due }
+
+pub DeletedViewIndexes is store.Indexes<Text, Moment> {
+  fn add_keys(edit self, _id: Text, due: Moment) { @due.add(due) }
 }
 
 pub const database = saved_state.Database<State>.new()
@@ -93,9 +102,10 @@ pub State is saved_state.Stored {
       definitions,
       visits,
       marks,
+      deleted_views: _,
     } = after
 
-    // A row is only ever added, under a new revision. A view's definitions go when it does.
+    // A row is only ever added, under a new revision. A view's definitions go once it has.
     past = before.revision
     past_is_fixed = past <= revision
       and record_ids.all_old_rows(before.record_ids, _ => false)
@@ -122,8 +132,9 @@ pub State is saved_state.Stored {
 
     by_owner = views.all_old_rows(before.views, view => view.owner.id == tx.user_id)
       and views.all_new_values(before.views, view => view.owner.id, id => id == tx.user_id)
-      and definitions.all_changes(before.definitions, ((id, _), _, _) => {
-        (views.get(id) else before.views.get(id))?.owner.id == tx.user_id
+      and definitions.all_changes(before.definitions, ((id, _), _, now) => {
+        view = (views.get(id) else before.views.get(id)) else return now is none
+        view.owner.id == tx.user_id
       })
 
     kept_by_owner = tx.keeps_rule("only its owner changes a view", by_owner)

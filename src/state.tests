@@ -106,9 +106,19 @@ test "an edit is dated when it's made" {
 test "only its owner changes a view" {
   rule = "only its owner changes a view"
   for_bo = View { owner: person("bo"), name: "All", is_shared: true }
-  expect broken_by("ann", state => views.delete(edit state, "ann", "v1")) is none
-  expect broken_by("bo", state => views.delete(edit state, "ann", "v1")) == rule
+  expect broken_by("ann", state => views.delete(edit state, "v1", stamp("ann"))) is none
+  expect broken_by("bo", state => views.delete(edit state, "v1", stamp("ann"))) == rule
   expect broken_by("bo", state => state.views.put("v1", for_bo)) == rule
+
+  // Once a view is gone, anyone may remove its definitions, but nobody adds one.
+  var deleted = sample()
+  deleted.views.remove("v1")
+  expect broken_from(deleted, "", state => views.sweep(edit state, "v1", stamp("ann").at)) is none
+  expect broken_from(deleted, "ann", state => {
+    version = history.Version { stamp: stamp("ann"), value: Frozen.of(Definition {}) }
+    state.definitions.insert(("v1", state.next_revision()), version)
+  }) == rule
+
   expect broken_by("ann", state => state.views.put("v2", for_bo)) == rule
   expect broken_by("bo", state => {
     revision = state.next_revision()
@@ -184,7 +194,7 @@ test "only its reader changes a mark" {
   expect broken_by("ann", state => state.marks.put(("v1", "bo"), 1)) == rule
   expect broken_from(marked(), "bo", state => state.marks.remove(("v1", "bo"))) is none
   expect broken_from(marked(), "ann", state => state.marks.remove(("v1", "bo"))) == rule
-  expect broken_from(marked(), "ann", state => views.delete(edit state, "ann", "v1")) is none
+  expect broken_from(marked(), "ann", state => views.delete(edit state, "v1", stamp("ann"))) is none
 }
 
 test "a mark only moves forward, to a visit that's kept" {
@@ -199,7 +209,7 @@ test "a view's visits, marks and definitions are deleted with it, and no other v
   views.create(edit state, "v10", stamp("ann"), draft)
   _ = visits.open(edit state, "v10", stamp("bo"))
   for view in ["v1", "v10"] { state.marks.put((view, "bo"), 1) }
-  views.delete(edit state, "ann", "v1")
+  views.delete(edit state, "v1", stamp("ann"))
   expect state.marks.all().keys() == [("v10", "bo")]
   expect state.visits.all().keys() == [("v10", "bo", 1)]
   expect state.definitions.all().keys() == [("v10", 4)]

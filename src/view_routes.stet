@@ -2,6 +2,7 @@
 import format
 import json { Json }
 import server/http { Created, Reply, Request, Response, SignedIn }
+import server/jobs
 import server/saved_state { Tx }
 import server/verbs { Verbs }
 import ./accounts
@@ -18,6 +19,9 @@ pub fn add_routes(edit router: http.Router<Text>) {
   router.read("GET /views/:id", show)
   router.write("PUT /views/:id", update)
   router.write("DELETE /views/:id", delete)
+  router.background(() => {
+    jobs.when_due(database, state => state.deleted_views.times(it => it.due), sweep)
+  })
 }
 
 pub data ViewSummary is Json { id: Text, name: Text, owner: Text, is_shared: Bool }
@@ -96,7 +100,13 @@ fn update(caller: SignedIn<Text>, request: Request, id: Str, body: json.Doc) -> 
 
 fn delete(caller: SignedIn<Text>, request: Request, id: Str) -> Response {
   database.write(request, caller, (state, tx) => {
-    views.delete(edit state, tx.user_id, id)
+    tx.allow_when_full()  // It may add a row to `deleted_views`, but it removes many more.
+    views.delete(edit state, id, accounts.stamp(tx))
     http.empty(204)
   })
+}
+
+fn sweep(edit state: State, edit tx: Tx, id: Str) {
+  tx.allow_when_full()
+  views.sweep(edit state, id, tx.now)
 }

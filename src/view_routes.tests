@@ -1,5 +1,5 @@
 import server/scenarios
-import ./scenes { add_view, log_in, my_week, set_up_team, with_server }
+import ./scenes { add_member, add_view, log_in, mark, my_week, set_up_team, visit, with_server }
 
 with scenarios
 
@@ -48,5 +48,33 @@ test "the deepest filter is shown as it was sent, after a restart" {
     scenarios.kill()
     scenarios.start([])
     expect ann.get(view).json_at("filter") == filter
+  })
+}
+
+test "a much-read view is gone for everyone at once, and its rows follow, even after a crash" {
+  set_time_limit(120s)
+  with_server(() => {
+    (ann, bo) = set_up_team()
+    view = add_view(ann, my_week)
+    for reader in List.filled_by(20, n => add_member("reader{n}")) + [bo] {
+      for _ in 0..100 { _ = visit(reader, view) }
+    }
+
+    expect mark(bo, view, 1).status() == 200
+    expect ann.delete(view).status() == 204
+    scenarios.power_loss()
+    expect not scenarios.stored_rows("visits").is_empty()
+    scenarios.start([])
+
+    expect ann.delete(view).status() == 404
+    expect bo.get("/inbox").int_at("views.size") == 0 and mark(bo, view, 2).status() == 404
+    for path in ["", "/visits", "/visits/1/records", "/visits/100/changes"] {
+      expect bo.get("{view}{path}").status() == 404
+    }
+
+    scenarios.wait(10s)
+    for name in ["definitions", "visits", "marks", "deleted_views"] {
+      expect scenarios.stored_rows(name).is_empty()
+    }
   })
 }

@@ -68,10 +68,27 @@ pub fn update(edit state: State, id: Str, stamp: Stamp, draft: Draft) {
   }
 }
 
-pub fn delete(edit state: State, member: Str, id: Str) {
-  check_owner(state, member, id)
+// Every route starts from the view's own row, so its other rows are out of reach from now on.
+pub fn delete(edit state: State, id: Str, stamp: Stamp) {
+  // Its owner can always delete a view, and nobody else can.
+  claim succeeds == ((old state).views.row(id)?.owner.id == stamp.by.id)
+  claim if succeeds { state.views.row(id) is none }
+
+  check_owner(state, stamp.by.id, id)
   state.views.remove(id)
-  _ = state.definitions.remove_range(:under(id))
-  _ = state.visits.remove_range(:under(id))
-  _ = state.marks.remove_range(:under(id))
+  sweep(edit state, id, stamp.at)
+}
+
+// A view can have any number of rows, and a change only has time for some thousands.
+const sweep_size = 1_000
+
+// Removes some of a deleted view's rows. If that may leave any, it's due again just after `now`.
+pub fn sweep(edit state: State, id: Str, now: Moment) {
+  require not state.views.has(id)
+
+  // A mark needs its visit, and a visit its definition, so they go in this order.
+  is_done = state.marks.remove_range(:under(id), sweep_size).size < sweep_size
+    and state.visits.remove_range(:under(id), sweep_size).size < sweep_size
+    and state.definitions.remove_range(:under(id), sweep_size).size < sweep_size
+  if is_done { state.deleted_views.remove(id) } else { state.deleted_views.put(id, now + 1ms) }
 }

@@ -52,18 +52,25 @@ fn row_count(state: State) -> Int {
 // A change has a fixed amount of CPU time, which `stet doc STORE.long` puts at this many rows.
 const max_rows_in_a_change = 10_000
 
-test "deleting a view fits in one change, however it has been used" {
+test "a view is deleted in changes that each fit, however it has been used" {
   var state = State {}
-  create(edit state, "v", stamp("ann"), Draft {
-    name: "All",
-    is_shared: true,
-    definition: Definition {},
-  })
-
+  draft = Draft { name: "All", is_shared: true, definition: Definition {} }
+  create(edit state, "v2", stamp("ann"), draft)
+  for use in Use.all { use_often(edit state, "v2", use, 2) }
+  others = row_count(state)
+  create(edit state, "v", stamp("ann"), draft)
   use_often(edit state, "v", each(Use.all), max_rows_in_a_change + 1)
 
-  before = row_count(state)
-  delete(edit state, "ann", "v")
+  var before = row_count(state)
+  delete(edit state, "v", stamp("ann"))
   expect before - row_count(state) <= max_rows_in_a_change
   expect visible(state, "ann", "v") fails error.Error { status: 404, .. }
+
+  while state.deleted_views.get("v") is some(due) {
+    before = row_count(state)
+    sweep(edit state, "v", due)
+    expect before - row_count(state) <= max_rows_in_a_change
+  }
+
+  expect row_count(state) == others
 }
