@@ -1,0 +1,94 @@
+// A test measures CPU time by counting steps, so these give the same answer on any machine. Their
+// lists are a hundredth of a full one, and so are their limits, roughly. test/inbox_speed.py has
+// full lists and real time, but it can't make a mark old.
+import tasks
+import time { Date }
+import ./definitions { Definition }
+import ./fields { FieldId }
+import ./filters { Comparison, Filter, Period, Unit }
+import ./history { Stamp }
+import ./inbox_routes
+import ./marks
+import ./membership { Reading }
+import ./records { Patch }
+import ./samples { date, person, stamp, text }
+import ./state { State }
+import ./tallies { Counts }
+import ./values { Value }
+import ./view_routes { Wanted }
+import ./views { Draft }
+import ./visits
+
+const notes = FieldId(0)
+const owner = FieldId(1)
+const due = FieldId(2)
+
+fn task(words: Str, due_on: Str) -> Patch {
+  Map.of_pairs([
+    (notes, some(text(words))),
+    (owner, some(Value.person(person("ann")))),
+    (due, some(Value.date(date(due_on)))),
+  ])
+}
+
+fn mine_and_due(comparison: Comparison, unit: Unit) -> Filter {
+  :all_of([
+    :field(owner, :is_me),
+    :field(due, :compare_to_period(comparison, Period { unit, ahead: 0 })),
+  ])
+}
+
+fn shared(definition: Definition) -> Draft { Draft { name: "V", is_shared: true, definition } }
+
+// Ann makes the view, and she and Bo follow it.
+fn follow_new(edit state: State, view: Str, definition: Definition) {
+  views.create(edit state, view, stamp("ann"), shared(definition))
+  for reader in ["ann", "bo"] {
+    number = visits.open(edit state, view, stamp(reader))
+    _ = marks.advance(edit state, Reading { view, reader }, number)
+  }
+}
+
+fn add_records(edit state: State, count: Int, by: Stamp, record: Patch) {
+  for n in 0..count { records.create(edit state, "r{n}", by, record) }
+}
+
+fn inbox_within(limit: Duration, state: State, reader: Str, today: Date) -> List<Counts> {
+  inbox = tasks.isolated(limits: tasks.Limits { cpu: :total(limit) }, () => {
+    inbox_routes.inbox_reply(state, reader, today, Wanted {})
+  })
+
+  inbox.views.map(entry => entry.counts.value)
+}
+
+const a_year_later = date("2028-02-29")
+
+test "a search of long notes is counted in time a year after its mark" {
+  var state = State {}
+  follow_new(edit state, "v", Definition { filter: :field(notes, :contains("доставка")) })
+  prose = "Клиент сказал, что доставка опоздала. ".repeat(30)
+  add_records(edit state, 150, stamp("ann"), task(prose, "2020-01-01"))
+  for (reader, news) in [("ann", 0), ("bo", 150)] {
+    expect inbox_within(30ms, state, reader, a_year_later)
+      == [Counts { arrived: 150, total: 150, news }]
+  }
+}
+
+test "twenty views are counted in time a year after their marks" {
+  var state = State {}
+  for n in 0..20 {
+    follow_new(edit state, "v{n}", Definition { filter: mine_and_due(:at_most, :week) })
+  }
+
+  add_records(edit state, 1_000, stamp("ann"), task("Задача", "2020-01-01"))
+  expect inbox_within(300ms, state, "ann", a_year_later)
+    == List.filled(20, Counts { arrived: 1_000, total: 1_000 })
+}
+
+test "a long filter is counted in time" {
+  var state = State {}
+  parts = List.filled(98, Filter.field(notes, :contains("Я".repeat(270))))
+  follow_new(edit state, "v", Definition { filter: :negated(:any_of(parts)) })
+  add_records(edit state, 1_000, stamp("ann"), task("Задача", "2020-01-01"))
+  expect inbox_within(30ms, state, "ann", a_year_later) == [Counts { arrived: 1_000, total: 1_000 }]
+}
