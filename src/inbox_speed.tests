@@ -92,3 +92,47 @@ test "a long filter is counted in time" {
   add_records(edit state, 1_000, stamp("ann"), task("Задача", "2020-01-01"))
   expect inbox_within(30ms, state, "ann", a_year_later) == [Counts { arrived: 1_000, total: 1_000 }]
 }
+
+type Offset = i32 where -400 <= it <= 400
+
+// A part of a filter that each of the records below passes, now or at some time.
+type Part = mine | has_word | lacks_long_word | due_in(Comparison, Unit, Offset)
+type Parts = List<Part> where it.size <= 4
+type Age = Int where 0 <= it <= 36_500
+
+fn Part.filter(self) -> Filter {
+  match self {
+    :mine => :field(owner, :is_me)
+    :has_word => :field(notes, :contains("ЗАДАЧА"))
+    :lacks_long_word => :negated(:field(notes, :contains("Я".repeat(5_000))))
+    :due_in(comparison, unit, ahead) =>
+      :field(due, :compare_to_period(comparison, Period { unit, ahead }))
+  }
+}
+
+fn days_later(days: Int) -> Date {
+  date("2027-03-01").plus_days(days) else panic("that's a date")
+}
+
+test "a view is counted in time, whatever it asks and however old its mark is" (
+  parts: Parts,
+  needs_all: Bool,
+  due_after: Age,
+  age: Age,
+) {
+  var state = State {}
+  tests = parts.map(part => part.filter())
+  follow_new(edit state, "v", Definition {
+    filter: if needs_all { :all_of(tests) } else { :any_of(tests) },
+    grouping: definitions.Grouping { field: due, by: :urgency },
+  })
+
+  // Ann's records arrive in her first view, and move in her second.
+  add_records(edit state, 200, stamp("ann"), task("Задача", "2020-01-01"))
+  follow_new(edit state, "w", views.definition_at(state, "v", state.revision).value)
+  for n in 0..200 {
+    records.update(edit state, "r{n}", stamp("ann"), task("Задача", "{days_later(due_after)}"))
+  }
+
+  expect inbox_within(30ms, state, "ann", days_later(age)).size == 2
+}
