@@ -1,6 +1,7 @@
 // Finding the edit or the date that's responsible for a change in a report. It's the last step of
 // the timeline that made a difference to it.
 import time { Date }
+import ./days { Days }
 import ./definitions { Group }
 import ./history
 import ./invariants
@@ -31,8 +32,7 @@ pub spec fn differs(
 // The part of a record's place in a view that a change is about.
 type Standing = listed(Bool) | grouped(Group?)
 
-// The record and the view as they've been since the last edit of either. A mark may be years old,
-// so these are looked up once for each edit, and not for each midnight.
+// The record and the view as they've been since the last edit of either.
 data Stretch { edited: Step?, lens: Lens, values: Frozen<Values>? }
 
 fn stretch_at(state: State, reading: Reading, id: Str, from: Point, revision: Int) -> Stretch {
@@ -64,6 +64,15 @@ fn Stretch.standing_on(self, change: Change, day: Date) -> Standing {
   match change.kind {
     :arrived | :left => :listed(@values is some(values) and @lens.matches(values, day))
     :moved(_) => :grouped(@values.map(values => @lens.definition.group_of(values, day)))
+  }
+}
+
+// Returns some days around `day` on which the standing is the same.
+fn Stretch.steady_days(self, change: Change, day: Date) -> Days {
+  values = @values else return Days {}
+  match change.kind {
+    :arrived | :left => @lens.matcher.steady_days(values, day)
+    :moved(_) => @lens.definition.steady_group_days(values, day)
   }
 }
 
@@ -133,6 +142,9 @@ pub fn cause_of(state: State, reading: Reading, change: Change, from: Point, to:
       is_stretch(state, reading, id, from, point.revision, stretch)
     }
 
+    // A mark may be years old, so skip the midnights that can't make a difference.
+    start = stretch.edited?.after else from
+    point = Point { ..point, day: stretch.steady_days(change, point.day).nearest(start.day) }
     last = timeline.last_step(stretch.edited, from, point)
     proof if invariants.is_valid(state) {
       timeline.last_step_is_real(state, reading.view, id, stretch.edited, from, point)

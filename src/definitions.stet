@@ -1,6 +1,7 @@
 // What a view shows: which records, in which groups, and in what order.
 import time { Date }
 import unicode
+import ./days { Days, side_of }
 import ./fields { ChoiceOrder, FieldId }
 import ./filters { Filter, Unit }
 import ./values { Value, Values }
@@ -35,6 +36,15 @@ pub fn Definition.group_of(self, record: Values, today: Date) -> Group {
   } else {
     :value(field, value)
   }
+}
+
+// Returns some days around `today`, on each of which the record has the group that it has today.
+pub fn Definition.steady_group_days(self, record: Values, today: Date) -> Days {
+  some(Grouping { field, by: :urgency }) = @grouping else return Days {}
+  some(:date(due)) = record.get(field) else return Days {}
+  side_of(Unit.week.start_of(Unit.week.number_of(due)), today)
+    .overlap(side_of(due.day_number(), today))
+    .overlap(side_of(due.day_number() + 1, today))
 }
 
 // A sort keeps every row's key in memory, so case is only ignored in the start of a long text.

@@ -4,6 +4,7 @@
 // or a choice can't change what matches.
 import time { Date }
 import unicode
+import ./days { Days, side_of }
 import ./fields { FieldId }
 import ./values { Value, Values }
 
@@ -36,6 +37,20 @@ pub fn Unit.number_of(self, date: Date) -> Int {
     :day => date.day_number()
     :week => (date.day_number() + 3).floor_div(7)
     :month => date.year * 12 + date.month
+  }
+}
+
+// Returns the number of the first day of the day, week or month that has this number.
+pub fn Unit.start_of(self, number: Int) -> Int {
+  match self {
+    :day => number
+    :week => number * 7 - 3
+    :month => match Date.of((number - 1).floor_div(12), (number - 1).floor_mod(12) + 1, 1) {
+      some(date) => date.day_number()
+
+      // A large offset can reach past either end of the calendar.
+      none => if number <= 0 { Int.min_value() } else { Int.max_value() }
+    }
   }
 }
 
@@ -96,5 +111,29 @@ fn Filter.holds(self, record: Values, context: Context, edit folded: Map<FieldId
         }
       }
     }
+  }
+}
+
+// Returns some days around `today`, on each of which this matches the record just if it does today.
+pub fn Matcher.steady_days(self, record: Values, today: Date) -> Days {
+  @filter.steady_days(record, today)
+}
+
+fn Filter.steady_days(self, record: Values, today: Date) -> Days {
+  match self {
+    :all_of(parts) | :any_of(parts) => {
+      var steady = Days {}
+      for part in parts { steady = steady.overlap(part.steady_days(record, today)) }
+      steady
+    }
+    :negated(inner) => inner.steady_days(record, today)
+
+    // The answer can only change when the period reaches the record's date, and when it leaves it.
+    :field(id, :compare_to_period(_, Period { unit, ahead })) => {
+      some(:date(date)) = record.get(id) else return Days {}
+      reached = unit.number_of(date) - ahead
+      side_of(unit.start_of(reached), today).overlap(side_of(unit.start_of(reached + 1), today))
+    }
+    :field(_, :is_empty | :is_me | :contains(_) | :compare(_, _)) => Days {}
   }
 }

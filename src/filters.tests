@@ -89,3 +89,18 @@ test "each part of a filter searches its own field, in either case" (
   expect Filter.all_of(parts).matcher().matches(record, context) == answers.all(it => it)
   expect Filter.any_of(parts).matcher().matches(record, context) == answers.any(it => it)
 }
+
+test "a filter's answer is the same on each of its steady days" (
+  comparison: Comparison,
+  period: Period,
+  due: Date,
+  today: Date,
+  other: Date,
+) {
+  matcher = Filter.field(0, :compare_to_period(comparison, period)).matcher()
+  record: Values = Map.of_pairs([(0, Value.date(due))])
+  steady = matcher.steady_days(record, today)
+  expect steady.has(today)
+  expect matcher.matches(record, Context { reader: "ann", today: steady.nearest(other) })
+    == matcher.matches(record, Context { reader: "ann", today })
+}
