@@ -3,7 +3,7 @@
 // full lists and real time, but it can't make a mark old.
 import tasks
 import time { Date }
-import ./definitions { Definition }
+import ./definitions { Definition, Grouping, SortTerm }
 import ./fields { FieldId }
 import ./filters { Comparison, Filter, Period, Unit }
 import ./history { Stamp }
@@ -93,6 +93,22 @@ test "a long filter is counted in time" {
   expect inbox_within(30ms, state, "ann", a_year_later) == [Counts { arrived: 1_000, total: 1_000 }]
 }
 
+// Returns another sort for each `n` than for the one before.
+fn sort_for(n: Int) -> List<SortTerm> { [SortTerm { field: notes, descending: n % 2 == 0 }] }
+
+test "a view is counted in time after 200 saves of its sort" {
+  var state = State {}
+  filter = mine_and_due(:equal, :week)
+  follow_new(edit state, "v", Definition { filter })
+  add_records(edit state, 1_000, stamp("bo"), task("Задача", "2027-03-03"))
+  for n in 0..200 {
+    views.update(edit state, "v", stamp("ann"), shared(Definition { filter, sort: sort_for(n) }))
+  }
+
+  expect inbox_within(30ms, state, "ann", date("2027-03-01"))
+    == [Counts { arrived: 1_000, total: 1_000, news: 1_000 }]
+}
+
 type Offset = i32 where -400 <= it <= 400
 
 // A part of a filter that each of the records below passes, now or at some time.
@@ -124,7 +140,7 @@ test "a view is counted in time, whatever it asks and however old its mark is" (
   tests = parts.map(part => part.filter())
   follow_new(edit state, "v", Definition {
     filter: if needs_all { :all_of(tests) } else { :any_of(tests) },
-    grouping: definitions.Grouping { field: due, by: :urgency },
+    grouping: Grouping { field: due, by: :urgency },
   })
 
   // Ann's records arrive in her first view, and move in her second.

@@ -32,27 +32,32 @@ def check_inbox(label, reader, view_count, news, seconds):
     assert taken < seconds, "the inbox is too slow"
 
 
+def save_sorts(owner, view, definition):
+    for n in range(200):
+        owner.call("PUT", view, dict(definition, sort=[{"field": "Title", "descending": n % 2 == 0}]))
+
+
 long_parts = [{"field": "Title", "op": "contains", "value": "Я" * 270}] * 98
 long_filter = {"not": {"any": long_parts}}
-mine = {
-    "all": [
-        {"field": "Owner", "op": "is_me"},
-        {"field": "Due", "op": "at_most", "value": "this_week"},
-    ]
-}
+is_due = {"field": "Due", "op": "at_most", "value": "this_week"}
+mine = {"all": [{"field": "Owner", "op": "is_me"}, is_due]}
+anns = {"name": "Ann's", "filter": {"all": [{"field": "Owner", "op": "equal", "value": "ann"}, is_due]}}
 
 server = served.start()
 try:
     root = served.Member("root")
     for name, kind in [("Title", "text"), ("Owner", "person"), ("Due", "date")]:
         root.call("POST", "/fields", {"name": name, "kind": kind})
-    ann = root.add_member("ann")
+    ann, bo = root.add_member("ann"), root.add_member("bo")
+    bos_view = follow_new(bo, anns)
     long_view = follow_new(ann, {"name": "Long", "filter": long_filter})
     for _ in range(20):
         follow_new(ann, {"name": "Mine", "filter": mine})
     with ThreadPoolExecutor(16) as pool:
         list(pool.map(add_records, [RECORDS // 16] * 16))
 
+    save_sorts(bo, bos_view, anns)
+    check_inbox("200 saves of the sort", bo, view_count=1, news=RECORDS, seconds=3)
     check_inbox("a long filter", ann, view_count=1, news=0, seconds=3)
     ann.call("DELETE", long_view)
     check_inbox("twenty views", ann, view_count=20, news=0, seconds=10)
