@@ -152,3 +152,36 @@ test "a view is counted in time, whatever it asks and however old its mark is" (
 
   expect inbox_within(30ms, state, "ann", days_later(age)).size == 2
 }
+
+// What a long run of saves keeps changing. None of them changes whether a record is listed.
+type Fiddle = sort | grouping
+type Pace = same_day | daily
+
+test "a view is counted in time, however its reader has fiddled with it" {
+  (fiddle, pace) = (each(Fiddle.all), each(Pace.all))
+  first = Part.lacks_long_word.filter()
+
+  // They may also have changed the filter once, to one that lists the same records.
+  changed_at = each(0, 100, 199, 200)
+  var state = State {}, today = days_later(0)
+  follow_new(edit state, "v", Definition { filter: first })
+  add_records(edit state, 1_000, stamp("bo"), task("Задача", "2027-03-03"))
+  for n in 0..200 {
+    filter = if n < changed_at {
+      first
+    } else {
+      Filter.all_of([first, mine_and_due(:at_most, :week)])
+    }
+
+    definition = match fiddle {
+      :sort => Definition { filter, sort: sort_for(n) }
+      :grouping => Definition { filter, grouping: Grouping { field: n % 2 } }
+    }
+
+    if pace is :daily { today = days_later(n) }
+    views.update(edit state, "v", stamp("ann", "{today}"), shared(definition))
+  }
+
+  expect inbox_within(30ms, state, "ann", today)
+    == [Counts { arrived: 1_000, total: 1_000, news: 1_000 }]
+}
