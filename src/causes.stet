@@ -2,15 +2,15 @@
 // the timeline that made a difference to it.
 import time { Date }
 import ./days { Days }
-import ./definitions { Group }
-import ./history
+import ./definitions { Definition, Group }
+import ./history { Version }
 import ./invariants
-import ./membership { Lens, Point, Reading, group_then, row_then, values_then }
-import ./records
+import ./membership { Lens, Point, Reading, Span, group_then, row_then, values_then }
 import ./reports { Change }
 import ./state { State }
 import ./timeline { Step, are_last_steps, nothing_happens }
 import ./values { Values }
+import ./views
 
 // An arrival or a departure is about whether the record matches, so a later change of group doesn't
 // take the blame for it. A move is about the record's group, even while it doesn't match.
@@ -29,65 +29,48 @@ pub spec fn differs(
   }
 }
 
+pub spec fn are_changes(state: State, span: Span, changes: [Change]) -> Bool {
+  span.from.revision <= span.to.revision
+    and every change in changes { differs(state, span.reading, change, span.from, span.to) }
+}
+
 // The part of a record's place in a view that a change is about.
 type Standing = listed(Bool) | grouped(Group?)
 
-// The record and the view as they've been since the last edit of either.
-data Stretch { edited: Step?, lens: Lens, values: Frozen<Values>? }
-
-fn stretch_at(state: State, reading: Reading, id: Str, from: Point, revision: Int) -> Stretch {
-  claim if invariants.edits_are_apart(state) and from.revision <= revision {
-    is_stretch(state, reading, id, from, revision, result)
-  }
-
-  Stretch {
-    edited: timeline.last_edit(state, reading.view, id, from, revision),
-    lens: reading.lens_at(state, revision),
-    values: records.values_at(state, id, revision),
-  }
-}
-
-spec fn is_stretch(
-  state: State,
-  reading: Reading,
-  id: Text,
-  from: Point,
-  revision: Int,
-  stretch: Stretch,
-) -> Bool {
-  timeline.is_last_edit(state, reading.view, id, from, revision, stretch.edited)
-    and membership.is_lens(state, reading, revision, stretch.lens)
-    and identical(stretch.values, values_then(state, Point { ..from, revision }, id))
-}
-
-fn Stretch.standing_on(self, change: Change, day: Date) -> Standing {
+fn standing_of(change: Change, lens: Lens, record: Frozen<Values>?, day: Date) -> Standing {
   match change.kind {
-    :arrived | :left => :listed(@values is some(values) and @lens.matches(values, day))
-    :moved(_) => :grouped(@values.map(values => @lens.definition.group_of(values, day)))
+    :arrived | :left => :listed(record is some(values) and lens.matches(values, day))
+    :moved(_) => :grouped(record.map(values => lens.definition.group_of(values, day)))
   }
 }
 
 // Returns some days around `day` on which the standing is the same.
-fn Stretch.steady_days(self, change: Change, day: Date) -> Days {
-  values = @values else return Days {}
+fn steady_days(change: Change, lens: Lens, record: Frozen<Values>?, day: Date) -> Days {
+  values = record else return Days {}
   match change.kind {
-    :arrived | :left => @lens.matcher.steady_days(values, day)
-    :moved(_) => @lens.definition.steady_group_days(values, day)
+    :arrived | :left => lens.matcher.steady_days(values, day)
+    :moved(_) => lens.definition.steady_group_days(values, day)
   }
+}
+
+// Which parts two definitions have in common.
+data Likeness { filter: Bool, grouping: Bool }
+
+fn likeness(one: Definition, other: Definition) -> Likeness {
+  Likeness { filter: one.filter == other.filter, grouping: one.grouping == other.grouping }
+}
+
+// Returns whether they have the part that this change is about in common.
+fn Likeness.covers(self, change: Change) -> Bool {
+  if change.kind is :moved(_) { @grouping } else { @filter }
 }
 
 // The step really happened between the two visits. It left the record as the later one finds it,
 // which it wasn't just before, and no step after it made a difference.
-pub spec fn is_cause(
-  state: State,
-  reading: Reading,
-  change: Change,
-  from: Point,
-  to: Point,
-  cause: Step,
-) -> Bool {
+pub spec fn is_cause(state: State, span: Span, change: Change, cause: Step) -> Bool {
   opaque
 
+  Span { reading, from, to } = span
   cause.after.revision <= to.revision
     and differs(state, reading, change, cause.before, to)
     and not differs(state, reading, change, cause.after, to)
@@ -114,52 +97,100 @@ spec fn makes_no_difference(
     and every step in later.steps { not differs(state, reading, change, step.before, step.after) }
 }
 
-// Returns none only if the state isn't valid.
-pub fn cause_of(state: State, reading: Reading, change: Change, from: Point, to: Point) -> Step? {
-  proved require if invariants.is_valid(state) {
-    from.revision <= to.revision and differs(state, reading, change, from, to)
+// The search for one change's cause, which goes back in time from the later visit.
+data Search {
+  outcome: Standing,  // at the later visit
+  point: Point,       // Nothing after this has made a difference.
+
+  // The record's version at `point`, and the days on which it would have the same standing.
+  version: (Int, Version<Frozen<Values>?>)?,
+  steady: Days,
+
+  cause: Step? = none,
+}
+
+fn values_of(found: (Int, Version<Frozen<Values>?>)?) -> Frozen<Values>? { (try found).1.value }
+
+fn start_search(state: State, change: Change, lens: Lens, point: Point) -> Search {
+  version = history.version_at(state.record_versions, change.row.id, point.revision)
+  values = values_of(version)
+  Search {
+    outcome: standing_of(change, lens, values, point.day),
+    point,
+    version,
+    steady: steady_days(change, lens, values, point.day),
   }
+}
 
-  // Every change has a cause.
-  claim if invariants.is_valid(state) {
-    result is some(cause) and is_cause(state, reading, change, from, to, cause)
+// Goes back over a step, unless it's the cause. The lens and `@version` are from just before it.
+fn Search.cross(edit self, change: Change, lens: Lens, step: Step) {
+  values = values_of(@version)
+  if standing_of(change, lens, values, step.before.day) != @outcome {
+    @cause = step
+  } else {
+    @point = step.before
+    @steady = steady_days(change, lens, values, step.before.day)
   }
+}
 
-  id = change.row.id
-  var point = to, stretch = stretch_at(state, reading, id, from, to.revision)
-  outcome = stretch.standing_on(change, to.day)
-  spec var later = Later { start: to, steps: [] }
-  loop {
-    // Nothing after `point` has made a difference.
-    invariant if invariants.is_valid(state) {
-      from.revision <= point.revision <= to.revision
-        and point == later.start
-        and makes_no_difference(state, reading, change, from, to, later)
-        and not differs(state, reading, change, point, to)
-    }
-
-    invariant if invariants.is_valid(state) {
-      is_stretch(state, reading, id, from, point.revision, stretch)
-    }
+// Goes back over the record's edits and the midnights, until it finds the cause or reaches `start`.
+// The view is as the lens has it for all of that time.
+fn Search.go_back(edit self, state: State, change: Change, lens: Lens, start: Point) {
+  while @cause is none {
+    edited = timeline.record_edit(@version, start)
 
     // A mark may be years old, so skip the midnights that can't make a difference.
-    start = stretch.edited?.after else from
-    point = Point { ..point, day: stretch.steady_days(change, point.day).nearest(start.day) }
-    last = timeline.last_step(stretch.edited, from, point)
-    proof if invariants.is_valid(state) {
-      timeline.last_step_is_real(state, reading.view, id, stretch.edited, from, point)
-      nothing_differs(state, reading, change, last?.after else from, point)
-    }
+    stop = edited?.after else start
+    @point = Point { revision: stop.revision, day: @steady.nearest(stop.day) }
 
-    step = try last
+    step = timeline.last_step(edited, start, @point) else return
     if step.event is not :new_day {
-      stretch = stretch_at(state, reading, id, from, step.before.revision)
+      @version = history.version_at(state.record_versions, change.row.id, step.before.revision)
     }
 
-    if stretch.standing_on(change, step.before.day) != outcome { return step }
-    point = step.before
-    spec later = Later { start: point, steps: later.steps + [step] }
+    @cross(change, lens, step)
   }
+}
+
+// Returns the cause of each change. The searches go back together, so that each of the view's
+// definitions is looked up and made ready once for all of them.
+pub fn causes_of(state: State, span: Span, changes: [Change]) -> List<Step> {
+  proved require if invariants.is_valid(state) { are_changes(state, span, changes) }
+
+  claim result.size == changes.size
+  claim if invariants.is_valid(state) {
+    every i, change in changes { is_cause(state, span, change, result[i]) }
+  }
+
+  Span { reading, from, to } = span
+  var revision = to.revision, lens = reading.lens_at(state, revision)
+  var searches = changes.map(change => start_search(state, change, lens, to))
+  while searches.any(search => search.cause is none) {
+    edited = timeline.last_view_edit(state, reading.view, from, revision)
+    start = edited?.after else from
+    for at, change in changes { searches[at].go_back(state, change, lens, start) }
+
+    step = edited else break
+    revision = step.before.revision
+    definition = views.definition_at(state, reading.view, revision)
+    alike = likeness(definition, lens.definition)
+    if alike.filter {
+      lens.definition = definition
+    } else {
+      lens = reading.lens_at(state, revision)
+    }
+
+    for at, change in changes {
+      if searches[at].cause is not none { continue }
+      if alike.covers(change) {
+        searches[at].point = step.before
+      } else {
+        searches[at].cross(change, lens, step)
+      }
+    }
+  }
+
+  searches.map(search => search.cause else panic("nothing changes without a step that changes it"))
 }
 
 proof fn nothing_differs(state: State, reading: Reading, change: Change, from: Point, to: Point) {

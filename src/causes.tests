@@ -36,7 +36,7 @@ test "a change still has a cause if the clock was set back, or far ahead" {
   reading = Reading { view: "v", reader: "ann" }
   [change] = reports.compare(reading.rows_at(state, from), reading.rows_at(state, to))
     else panic("one change")
-  step = cause_of(state, reading, change, from, to) else panic("it has a cause")
+  step = causes_of(state, Span { reading, from, to }, [change])[0]
   expect change.kind is :left and step.event is :new_day and step.after.day == date("2027-02-28")
 }
 
@@ -183,8 +183,7 @@ test "each cause is the last edit or midnight that made the difference" (
       expected_cause(first, edits, today, slot, change.kind is :moved(_))
     })
 
-    found = changes.map(change => cause_of(state, reading, change, from, to))
-    expect found.map(cause => event_of(cause else panic("it has a cause"))) == expected
+    expect causes_of(state, Span { reading, from, to }, changes).map(event_of) == expected
   }
 }
 

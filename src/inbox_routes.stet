@@ -6,9 +6,9 @@ import server/http { Request, SignedIn }
 import server/verbs { Verbs }
 import ./calendar
 import ./invariants
-import ./membership { Point, Reading }
+import ./membership { Point, Reading, Span }
 import ./state { State, database }
-import ./tallies { Counts, Span }
+import ./tallies { Counts }
 import ./view_routes { Wanted }
 import ./visit_routes { scans_the_list }
 

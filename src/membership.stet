@@ -19,6 +19,9 @@ pub data Point { revision: Int, day: Date }
 // A view as one member sees it. Both fields are ids.
 pub data Reading { view: Str, reader: Str }
 
+// A view as one reader has it, from one point to a later one.
+pub data Span { reading: Reading, from: Point, to: Point }
+
 // The record's values at a point, or none if it hadn't been created or had been deleted.
 pub spec fn values_then(state: State, point: Point, id: Text) -> Frozen<Values>? {
   (try history.latest(state.record_versions, id, point.revision)).value

@@ -8,7 +8,7 @@ import ./causes
 import ./definitions { Row }
 import ./fields { Schema }
 import ./invariants
-import ./membership { Point, Reading }
+import ./membership { Point, Reading, Span }
 import ./paging { PageSize }
 import ./reports { Change }
 import ./row_json { ShownGroup, ShownRow }
@@ -132,10 +132,10 @@ pub fn report_reply(
   changes = reports.compare(before, after)
   page = paging.page_of(changes, wanted.from, wanted.limit)
   schema = state.schema_at(now.revision)
-  shown = page.items.map(change => {
-    from = previous else return show_change(schema, change, :first_visit)
-    step = causes.cause_of(state, reading, change, from, now)
-      else panic("nothing changes without a step that changes it")
+  steps = previous.map(from => causes.causes_of(state, Span { reading, from, to: now }, page.items))
+  shown = List.filled_by(page.items.size, at => {
+    change = page.items[at]
+    step = (steps else return show_change(schema, change, :first_visit))[at]
     show_change(schema, change, cause_json.show_cause(state, schema, change.row.id, step))
   })
 
@@ -165,7 +165,8 @@ spec fn blames(
   cause: ShownCause,
 ) -> Bool {
   any step: Step {
-    causes.is_cause(state, reading, change, from, to, step) and cause_json.names(cause, step)
+    causes.is_cause(state, Span { reading, from, to }, change, step)
+      and cause_json.names(cause, step)
   }
 }
 

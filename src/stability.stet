@@ -5,10 +5,10 @@ import ./fields { Schema }
 import ./history { Stamp }
 import ./inbox_routes { inbox_reply }
 import ./invariants { follows, is_valid, share_past }
-import ./membership { Point, Reading, row_then }
+import ./membership { Point, Reading, Span, row_then }
 import ./report_routes { ReportResponse, WantedReport, report_reply }
 import ./state { State }
-import ./tallies { Span }
+import ./tallies
 import ./view_routes { Wanted }
 import ./visit_routes { WantedPage, page_reply }
 import ./visits { is_kept }

@@ -9,7 +9,7 @@ import ./causes
 import ./definitions { Row }
 import ./history
 import ./invariants { is_valid }
-import ./membership { Lens, Point, Reading, is_lens, row_then, values_then }
+import ./membership { Lens, Point, Reading, Span, is_lens, row_then, values_then }
 import ./records
 import ./reports { Change }
 import ./state { State }
@@ -25,9 +25,6 @@ pub data Counts is Json {
   total: Int = 0,
   news: Int = 0,
 }
-
-// A view as one reader has it, from one point to a later one.
-pub data Span { reading: Reading, from: Point, to: Point }
 
 // What's looked up once for a span, and used for each record.
 data Comparer { span: Span, before: Lens, after: Lens, has_own_view_edit: Bool }
@@ -64,42 +61,60 @@ fn Latest.values_at(self, state: State, revision: Int) -> Frozen<Values>? {
   if @made <= revision { @values } else { records.values_at(state, @id, revision) }
 }
 
-fn Comparer.is_news(self, state: State, record: Latest, change: Change) -> Bool {
-  proved require if is_valid(state) {
-    @span.from.revision <= @span.to.revision
-      and causes.differs(state, @span.reading, change, @span.from, @span.to)
-  }
+// A new week can change every record, and the search for a cause is slow. It's only needed where
+// the reader has made an edit.
+fn Comparer.has_own_edit(self, state: State, record: Latest) -> Bool {
+  Span { reading, from, .. } = @span
+  @has_own_view_edit
+    or (record.made > from.revision
+      and history.has_edit_by(state.record_versions, record.id, reading.reader, from.revision))
+}
+
+// Returns whether each change is news.
+fn are_news(state: State, span: Span, changes: [Change]) -> List<Bool> {
+  proved require if is_valid(state) { causes.are_changes(state, span, changes) }
 
   // Only the reader's own edit keeps a change from being news.
-  claim if is_valid(state) and not result {
-    any cause: Step {
-      causes.is_cause(state, @span.reading, change, @span.from, @span.to, cause)
-        and (cause.event is :record_edit(stamp) | :view_edit(stamp))
-        and stamp.by.id == @span.reading.reader
+  claim result.size == changes.size
+  claim if is_valid(state) {
+    every i, change in changes {
+      result[i] or any cause: Step {
+        causes.is_cause(state, span, change, cause)
+          and (cause.event is :record_edit(stamp) | :view_edit(stamp))
+          and stamp.by.id == span.reading.reader
+      }
     }
   }
 
-  Span { reading, from, to } = @span
-
-  // A new week can change every record, and the search for a cause is slow. It's only needed where
-  // the reader has made an edit.
-  has_own_record_edit = record.made > from.revision
-    and history.has_edit_by(state.record_versions, record.id, reading.reader, from.revision)
-  if not (has_own_record_edit or @has_own_view_edit) { return true }
-
-  cause = causes.cause_of(state, reading, change, from, to)
-    else panic("nothing changes without a step that changes it")
-  not cause.event.is_edit_by(reading.reader)
+  causes.causes_of(state, span, changes)
+    .map(cause => not cause.event.is_edit_by(span.reading.reader))
 }
 
-fn Counts.add(edit self, state: State, comparer: Comparer, record: Latest) {
+// Causes are quicker to find together, but a page of views hasn't the memory for all of theirs.
+const search_size = 500
+
+// A span's counts so far. `news` leaves out the changes whose causes are still to be found.
+data Tally { counts: Counts = Counts {}, unexplained: List<Change> = [] }
+
+fn Tally.explained(self, state: State, span: Span) -> Counts {
+  proved require if is_valid(state) { causes.are_changes(state, span, @unexplained) }
+  claim result == Counts { ..@counts, news: result.news }
+
+  news = are_news(state, span, @unexplained).count(is_news => is_news)
+  Counts { ..@counts, news: @counts.news + news }
+}
+
+fn Tally.add(edit self, state: State, comparer: Comparer, record: Latest) {
   proved require if is_valid(state) {
     is_comparer(state, comparer)
       and is_latest(state, record)
-      and comparer.span.from.revision <= comparer.span.to.revision
+      and causes.are_changes(state, comparer.span, @unexplained)
   }
 
-  claim if is_valid(state) { has_added(state, comparer.span, record.id, old self, self) }
+  claim if is_valid(state) {
+    has_added(state, comparer.span, record.id, old @counts, @counts)
+      and causes.are_changes(state, comparer.span, @unexplained)
+  }
 
   Span { from, to, .. } = comparer.span
   before = comparer.before.row_of(record.id, record.values_at(state, from.revision), from.day)
@@ -109,35 +124,41 @@ fn Counts.add(edit self, state: State, comparer: Comparer, record: Latest) {
       and identical(after, row_then(state, comparer.span.reading, to, record.id))
   }
 
-  if before is not none { @previous_total += 1 }
-  if after is not none { @total += 1 }
+  if before is not none { @counts.previous_total += 1 }
+  if after is not none { @counts.total += 1 }
 
   change = reports.change_of(before, after) else return
   match change.kind {
-    :arrived => @arrived += 1
-    :left => @left += 1
-    :moved(_) => @moved += 1
+    :arrived => @counts.arrived += 1
+    :left => @counts.left += 1
+    :moved(_) => @counts.moved += 1
   }
 
-  if comparer.is_news(state, record, change) { @news += 1 }
+  if comparer.has_own_edit(state, record) { @unexplained.push(change) } else { @counts.news += 1 }
+  if @unexplained.size == search_size {
+    @counts = @explained(state, comparer.span)
+    @unexplained.clear()
+  }
 }
 
-fn add_to_each(edit counts: List<Counts>, state: State, comparers: [Comparer], record: Latest) {
-  require counts.size == comparers.size
+fn add_to_each(edit tallies: List<Tally>, state: State, comparers: [Comparer], record: Latest) {
+  require tallies.size == comparers.size
   proved require if is_valid(state) {
-    is_latest(state, record) and every comparer in comparers {
-      is_comparer(state, comparer) and comparer.span.from.revision <= comparer.span.to.revision
+    is_latest(state, record) and every i, comparer in comparers {
+      is_comparer(state, comparer)
+        and causes.are_changes(state, comparer.span, tallies[i].unexplained)
     }
   }
 
-  claim counts.size == comparers.size
+  claim tallies.size == comparers.size
   claim if is_valid(state) {
     every i, comparer in comparers {
-      has_added(state, comparer.span, record.id, (old counts)[i], counts[i])
+      has_added(state, comparer.span, record.id, (old tallies)[i].counts, tallies[i].counts)
+        and causes.are_changes(state, comparer.span, tallies[i].unexplained)
     }
   }
 
-  for at, comparer in comparers { counts[at].add(state, comparer, record) }
+  for at, comparer in comparers { tallies[at].add(state, comparer, record) }
 }
 
 // Returns the counts for each span.
@@ -151,9 +172,9 @@ pub fn count(state: State, spans: [Span]) -> List<Counts> {
     every i, span in spans { is_tally(state, span, result[i]) }
   }
 
+  if spans.is_empty() { return [] }
   comparers = spans.map(span => comparer_for(state, span))
-  var counts = List.filled(spans.size, Counts {})
-  if spans.is_empty() { return counts }
+  var tallies = List.filled(spans.size, Tally {})
 
   spec var seen = List<Text>()
   for entry in state.record_ids.all() {
@@ -163,26 +184,34 @@ pub fn count(state: State, spans: [Span]) -> List<Counts> {
     }
 
     invariant if is_valid(state) {
-      every i, span in spans { is_tally_of(state, span, seen, counts[i]) }
+      every i, span in spans {
+        is_tally_of(state, span, seen, tallies[i].counts)
+          and causes.are_changes(state, span, tallies[i].unexplained)
+      }
     }
 
     id = entry.key()
     (made, version) = history.version_at(state.record_versions, id, state.revision)
       else panic("a record is saved with its first version")
     record = Latest { id, made, values: version.value }
-    spec earlier = counts
-    add_to_each(edit counts, state, comparers, record)
+    spec earlier = tallies
+    add_to_each(edit tallies, state, comparers, record)
     prove if is_valid(state) {
-      every i, span in spans { is_tally_of(state, span, seen + [record.id], counts[i]) }
+      every i, span in spans {
+        is_tally_of(state, span, seen + [record.id], tallies[i].counts)
+      }
     } by {
-      prove every i, span in spans { is_tally_of(state, span, seen + [record.id], counts[i]) } by {
-        one_more(state, span, seen, record.id, earlier[i], counts[i])
+      prove every i, span in spans {
+        is_tally_of(state, span, seen + [record.id], tallies[i].counts)
+      } by {
+        one_more(state, span, seen, record.id, earlier[i].counts, tallies[i].counts)
       }
     }
 
     spec seen = seen + [record.id]
   }
 
+  counts = List.filled_by(spans.size, at => tallies[at].explained(state, spans[at]))
   prove if is_valid(state) {
     every i, span in spans { is_tally_by(state, span, Scan { ids: seen }, counts[i]) }
   }

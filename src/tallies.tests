@@ -51,9 +51,9 @@ fn counts_of_report(state: State, span: Span) -> Counts {
     left: changes.count(change => change.kind is :left),
     moved: changes.count(change => change.kind is :moved(_)),
     total: after.size,
-    news: changes.count(change => match causes.cause_of(state, reading, change, from, to)?.event {
-      some(:record_edit(made)) | some(:view_edit(made)) => made.by.name != "ann"
-      else => true
+    news: causes.causes_of(state, span, changes).count(cause => match cause.event {
+      :record_edit(made) | :view_edit(made) => made.by.name != "ann"
+      :new_day => true
     }),
   }
 }
@@ -96,4 +96,20 @@ test "views that are counted together get the counts of their reports" (actions:
 
     expect count(state, spans) == spans.map(span => counts_of_report(state, span))
   }
+}
+
+test "news is counted once, however many causes have to be found" {
+  (total, today) = (each(search_size - 1, search_size, 2 * search_size + 1), day_at(0))
+  var state = State {}
+  views.create(edit state, "v", stamp("ann"), Preset.mine.draft())
+  from = Point { revision: state.revision, day: today }
+  for n in 0..total {
+    records.create(edit state, "r{n}", stamp("ann"), Map())
+    patch = Map.of_pairs([(owner, some(Value.person(person("ann"))))])
+    records.update(edit state, "r{n}", stamp(if n % 3 == 0 { "ann" } else { "bo" }), patch)
+  }
+
+  to = Point { revision: state.revision, day: today }
+  expect count(state, [Span { reading: Reading { view: "v", reader: "ann" }, from, to }])
+    == [Counts { arrived: total, total, news: total - total.ceil_div(3) }]
 }

@@ -2,10 +2,11 @@
 // affect a record's place in a view. There can be any number of them, so they're found one at a
 // time, going back from the later visit.
 import time { Date }
-import ./history { Stamp }
+import ./history { Stamp, Version }
 import ./invariants
 import ./membership { Point }
 import ./state { State }
+import ./values { Values }
 
 pub type Event = record_edit(Stamp) | view_edit(Stamp) | new_day
 
@@ -98,23 +99,18 @@ pub spec fn is_last_edit(
     }
 }
 
-pub fn last_edit(state: State, view: Str, record: Str, from: Point, to: Int) -> Step? {
-  claim if invariants.edits_are_apart(state) and from.revision <= to {
-    is_last_edit(state, view, record, from, to, result)
-  }
+// Returns the edit that made this version of a record, if that was after `from`.
+pub fn record_edit(found: (Int, Version<Frozen<Values>?>)?, from: Point) -> Step? {
+  some((at, version)) = found else return none
+  if at <= from.revision { return none }
+  edit_step(:record_edit(version.stamp), at, version.stamp.day)
+}
 
-  var last: Step? = none
-  if history.version_at(state.record_versions, record, to) is some((at, version))
-      and at > from.revision {
-    last = edit_step(:record_edit(version.stamp), at, version.stamp.day)
-  }
-
-  if history.version_at(state.definitions, view, to) is some((at, version))
-      and at > (last?.after else from).revision {
-    last = edit_step(:view_edit(version.stamp), at, version.stamp.day)
-  }
-
-  last
+// Returns the view's last edit after `from`, up to and including revision `to`.
+pub fn last_view_edit(state: State, view: Str, from: Point, to: Int) -> Step? {
+  (at, version) = try history.version_at(state.definitions, view, to)
+  if at <= from.revision { return none }
+  edit_step(:view_edit(version.stamp), at, version.stamp.day)
 }
 
 // Returns the last thing between these points that could affect the record's place in the view,
