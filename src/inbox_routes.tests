@@ -215,6 +215,97 @@ test "an edit that races with opening and marking is in the marked visit or in t
   })
 }
 
+// Saves a shared view that has just these members, such as its filter.
+fn save(client: TestClient, view: Str, members: [Str]) {
+  expect client.put(view, view_with(members)).status() == 200
+}
+
+fn view_with(members: [Str]) -> Text {
+  "\{\"name\":\"V\",\"is_shared\":true{members.map(member => ",{member}").join("")}}"
+}
+
+// Opens the view, and returns one of the report's causes.
+fn cause(client: TestClient, view: Str, at: Int, names: [Str]) -> Text {
+  reply = client.get("{visit(client, view)}/changes")
+  names.map(name => reply.text_at("changes.{at}.cause.{name}")).join(" ")
+}
+
+const only_open = `"filter":{"field":"Status","op":"equal","value":"Open"}`
+const by_status = `"group":{"field":"Status"}`
+
+test "undoing an edit of my filter doesn't lose a colleague's news" {
+  is_between_saves = each(false, true)
+  with_server(() => {
+    (ann, bo) = set_up_team()
+    a = add_task(bo, "A", "ann")
+    view = follow_new(ann, view_with([only_open]))
+    _ = visit(bo, view)
+    expect mark(bo, view, 1).status() == 200
+
+    if not is_between_saves { edit_record(bo, a, `{"Status":"Done"}`) }
+    save(ann, view, [])
+    if is_between_saves { edit_record(bo, a, `{"Status":"Done"}`) }
+
+    // The filter is the same, whatever its field is called by now.
+    expect log_in("root").patch("/fields/1", `{"name":"Phase"}`).status() == 200
+    save(ann, view, [only_open.replace("Status", "Phase")])
+
+    expect inbox_of(ann) == ["V from 1: 1 +0 -1 ~0 = 0, news 1"]
+    expect inbox_of(bo) == ["V from 1: 1 +0 -1 ~0 = 0, news 0"]
+    for reader in [ann, bo] {
+      expect cause(reader, view, 0, ["type", "by", "fields.0.from", "fields.0.to"])
+        == "record_edited bo Open Done"
+    }
+
+    expect mark(ann, view, 2).status() == 200
+    expect ann.get("{visit(ann, view)}/changes?since=1").text_at("changes.0.cause.by") == "bo"
+  })
+}
+
+test "undoing an edit of my grouping doesn't lose a colleague's move" {
+  filter = each(`"filter":null`, `"filter":{"not":{"field":"Title","op":"is_empty"}}`)
+  with_server(() => {
+    (ann, bo) = set_up_team()
+    a = add_task(bo, "A", "ann")
+    view = follow_new(ann, view_with([by_status]))
+    edit_record(bo, a, `{"Status":"Done"}`)
+    save(ann, view, [])
+    save(ann, view, [by_status, filter])
+    expect inbox_of(ann) == ["V from 1: 1 +0 -0 ~1 = 1, news 1"]
+    expect cause(ann, view, 0, ["type", "by"]) == "record_edited bo"
+    expect ann.get("{view}/visits/2/changes").text_at("changes.0.from_group.value") == "Open"
+  })
+}
+
+test "a midnight is still the cause if my filter was off at the time" {
+  with_server(() => {
+    (ann, _) = set_up_team()
+    _ = add_record(ann, `{"Due":"2027-03-01"}`)
+    view = follow_new(ann, overdue)
+    save(ann, view, [])
+    wait(day * 2)
+    expect ann.put(view, overdue).status() == 200
+    expect inbox_of(ann) == ["Overdue from 1: 0 +1 -0 ~0 = 1, news 1"]
+    expect cause(ann, view, 0, ["type", "date"]) == "date_changed 2027-03-02"
+  })
+}
+
+test "my edits are the cause if they leave me with another filter" {
+  with_server(() => {
+    (ann, bo) = set_up_team()
+    a = add_task(bo, "A", "ann")
+    _ = add_record(bo, `{"Title":"B","Status":"Doing"}`)
+    view = follow_new(ann, view_with([only_open]))
+    edit_record(bo, a, `{"Status":"Done"}`)
+    save(ann, view, [])
+    save(ann, view, [only_open.replace("Open", "Doing")])
+    expect inbox_of(ann) == ["V from 1: 1 +1 -1 ~0 = 1, news 0"]
+    for at in 0..2 {
+      expect cause(ann, view, at, ["type", "by"]) == "view_edited ann"
+    }
+  })
+}
+
 const count_names: List<Text> = ["previous_total", "arrived", "left", "moved", "total"]
 
 // Reads the inbox, whose one entry is for this view, and then opens the view at once.
