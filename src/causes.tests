@@ -110,7 +110,14 @@ fn pass_days(edit worlds: List<World>, until: Int) {
 
 fn expected_cause(first: World, edits: [Edit], today: Int, slot: Slot, is_move: Bool) -> Text {
   var worlds: List<World> = [first]
+
+  // If the filter or the grouping is the same at both visits, it might as well have stayed so.
+  last_saved = edits.filter_map(each => if each.saved is :view(saved) { saved } else { none })
+  (was, is_now) = (first.definition, last_saved.last() else first.definition)
+  has_stayed = if is_move { was.grouping == is_now.grouping } else { was.filter == is_now.filter }
+
   for Edit { saved, day, revision } in edits {
+    if saved is :view(_) and has_stayed { continue }
     if saved is :record(other, _) and other != slot { continue }
     pass_days(edit worlds, day)
     now = World { ..worlds[worlds.size - 1], event: "edit {revision}" }
@@ -189,4 +196,47 @@ test "each cause is the last edit or midnight that made the difference" (
 
 fn event_of(step: Step) -> Text {
   if step.event is :new_day { "{step.after.day}" } else { "edit {step.after.revision}" }
+}
+
+// Returns the changes and their causes. The view is saved as it first was just before the end.
+fn report_after(first: Definition, terms: [Term; 2], actions: [Action]) -> List<(Change, Text)> {
+  var state = State {}, today = 0
+  views.create(edit state, "v", stamp("ann"), draft_of(first))
+  for slot in 0..2 { set_due(edit state, :bo, slot, slot * 9, today) }
+  from = Point { revision: state.revision, day: day_at(today) }
+  for action in actions {
+    made = stamp("ann", "{day_at(today)}")
+    match action {
+      :set_due(by, slot, day) => set_due(edit state, by, slot, day, today)
+      :redefine(next) => views.update(edit state, "v", made, draft_of(next.definition(terms)))
+      :set_clock(day) => today = day
+    }
+  }
+
+  views.update(edit state, "v", stamp("ann", "{day_at(today)}"), draft_of(first))
+  to = Point { revision: state.revision, day: day_at(today) }
+  reading = Reading { view: "v", reader: "ann" }
+  changes = reports.compare(reading.rows_at(state, from), reading.rows_at(state, to))
+  causes = causes_of(state, Span { reading, from, to }, changes)
+  List.filled_by(
+    changes.size,
+    at => (
+      changes[at],
+      match causes[at].event {
+        :record_edit(made) => "{made.by.name} edited it on {made.day}"
+        :view_edit(_) => "the view was edited"
+        :new_day => "{causes[at].after.day} began"
+      },
+    ),
+  )
+}
+
+test "if my view is the same at both visits, its edits between them change nothing" (
+  terms: [Term; 2],
+  design: Design,
+  actions: Actions,
+) {
+  first = design.definition(terms)
+  expect report_after(first, terms, actions)
+    == report_after(first, terms, actions.filter(action => action is not :redefine(_)))
 }

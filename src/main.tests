@@ -77,8 +77,15 @@ fn World.rows(self, reader: Member) -> List<Text> {
 }
 
 // `worlds` runs from one visit to the next.
-fn expected_report(worlds: [World], reader: Member) -> List<Text> {
-  (before, after) = (worlds[0], worlds[worlds.size - 1])
+fn expected_report(lived: [World], reader: Member) -> List<Text> {
+  (before, after) = (lived[0], lived[lived.size - 1])
+
+  // A view that's the same at both visits might as well have stayed so. No two presets share a
+  // filter, or a grouping in which a task can move.
+  worlds = lived.map(world => {
+    if before.preset == after.preset { World { ..world, preset: after.preset } } else { world }
+  })
+
   var lines = List<Text>()
   for at in 0..after.tasks.size {
     (had, has) = (before.has(reader, at), after.has(reader, at))
