@@ -6,7 +6,7 @@ None.
 ## Rules that must always hold
 1. While I page through a view, no record is skipped or repeated, whatever is edited meanwhile.
 2. What I had last time, plus what arrived, minus what left, is exactly what I have now, even if only the date has changed.
-3. The edit or date that a report blames really made that difference.
+3. The edit or date that a report blames really made that difference, or would have if a filter or grouping that's the same at both visits had stayed so.
 4. Renaming a field never changes what my view matches.
 5. Nobody else sees a view of mine while it's private, changes any view of mine, or uses up my report by looking.
 6. Only an administrator changes the fields, or the order of their choices.
@@ -15,6 +15,7 @@ None.
 9. Nobody else sees or moves my marks, and my inbox shows nothing of anyone else's private view.
 10. However often a field is put in order, it lists each of its choices exactly once, with the id and the name that it had.
 11. I can delete my view, however much it has been read or edited.
+12. If my view is the same at both visits, its edits between them never change my report or my news.
 
 ## Other rules
 - Everyone who's signed in sees the whole list, so only an administrator adds members.
@@ -36,6 +37,8 @@ None.
 - A report lists arrivals, then departures, then moves. A record that left is shown as it was at the earlier visit.
 - A report compares two visits, so a record that left and came back to the same group isn't in it. Nor is one that only changed its place within a group.
 - An edit of the view's definition is a cause too. Of several edits, the last one that made the difference is responsible.
+- If the filter is the same at a report's two visits, each arrival and departure has the cause that it would have had if the filter had stayed so. The same goes, separately, for the grouping and each move. "The same" is the same parts in the same order, whatever has been renamed, so a filter that's only reworded isn't.
+- My edit of a record takes the blame from a colleague's earlier one, if both changed its place.
 - A change is news unless its cause is my own edit of the record or the view. Creating and deleting are edits, and a change of date is always news.
 - A move is blamed on the last change to the record's group, even if it was out of the view at the time.
 - Grouping a view by another field moves every record that stays in it.
@@ -46,4 +49,4 @@ None.
 - Sharing a view again shares its past. Its readers get their visits and marks back, and a report covers the time when it was private. It never shows a definition from then, but it can blame an edit from then, and so tell which of the reported records that definition matched.
 - An administrator can't change their own access. Accounts are disabled, and never renamed or removed. A disabled member's shared views stay, and records can still name them.
 - A member's name may be an e-mail address, which nobody checks.
-- An administrator chooses a new member's first password, and so can log in as them until they change it.
+- An administrator chooses a new member's first password, and so can log in as them until they change it. Nobody can reset another member's password.

@@ -165,6 +165,13 @@ pub fn causes_of(state: State, span: Span, changes: [Change]) -> List<Step> {
   Span { reading, from, to } = span
   var revision = to.revision, lens = reading.lens_at(state, revision)
   var searches = changes.map(change => start_search(state, change, lens, to))
+
+  // If the filter or the grouping is the same at both visits, it's taken to have stayed so.
+  stayed = likeness(views.definition_at(state, reading.view, from.revision), lens.definition)
+  for at, change in changes {
+    if stayed.covers(change) { searches[at].go_back(state, change, lens, from) }
+  }
+
   while searches.any(search => search.cause is none) {
     edited = timeline.last_view_edit(state, reading.view, from, revision)
     start = edited?.after else from
