@@ -43,8 +43,8 @@ fn comparer_for(state: State, span: Span) -> Comparer {
   }
 }
 
-// A record's last version, and the revision that made it.
-data Latest { id: Text, made: Int, values: Frozen<Values>? }
+// A record's last version, and the revision and the member that made it.
+data Latest { id: Text, made: Int, by: Text, values: Frozen<Values>? }
 
 fn Latest.values_at(self, state: State, revision: Int) -> Frozen<Values>? {
   claim if is_latest(state, self) {
@@ -65,9 +65,10 @@ fn Latest.values_at(self, state: State, revision: Int) -> Frozen<Values>? {
 // the reader has made an edit.
 fn Comparer.has_own_edit(self, state: State, record: Latest) -> Bool {
   Span { reading, from, .. } = @span
-  @has_own_view_edit
-    or (record.made > from.revision
-      and history.has_edit_by(state.record_versions, record.id, reading.reader, from.revision))
+  if @has_own_view_edit { return true }
+  if record.made <= from.revision { return false }
+  record.by == reading.reader
+    or history.has_edit_by(state.record_versions, record.id, reading.reader, from.revision)
 }
 
 // Returns whether each change is news.
@@ -193,7 +194,7 @@ pub fn count(state: State, spans: [Span]) -> List<Counts> {
     id = entry.key()
     (made, version) = history.version_at(state.record_versions, id, state.revision)
       else panic("a record is saved with its first version")
-    record = Latest { id, made, values: version.value }
+    record = Latest { id, made, by: version.stamp.by.id, values: version.value }
     spec earlier = tallies
     add_to_each(edit tallies, state, comparers, record)
     prove if is_valid(state) {
