@@ -3,6 +3,7 @@
 import time { Date }
 import ./days { Days }
 import ./definitions { Definition, Group }
+import ./filters { Context }
 import ./history { Version }
 import ./invariants
 import ./membership { Lens, Point, Reading, Span, group_then, row_then, values_then }
@@ -48,7 +49,8 @@ fn standing_of(change: Change, lens: Lens, record: Frozen<Values>?, day: Date) -
 fn steady_days(change: Change, lens: Lens, record: Frozen<Values>?, day: Date) -> Days {
   values = record else return Days {}
   match change.kind {
-    :arrived | :left => lens.matcher.steady_days(values, day)
+    :arrived | :left =>
+      lens.matcher.steady_days(values, Context { reader: lens.reader, today: day })
     :moved(_) => lens.definition.steady_group_days(values, day)
   }
 }

@@ -17,5 +17,16 @@ pub fn side_of(number: Int, today: Date) -> Days {
 
 // Returns the one of these days that's nearest to `day`.
 pub fn Days.nearest(self, day: Date) -> Date {
+  // It's no further from any of them than `day` is.
+  claim every other: Date {
+    if @has(other) { @has(result) and is_between(result, day, other) }
+  }
+
   if @has(day) { day } else { Date.from_day_number(day.day_number().clamp(@first, @last)) }
+}
+
+pub spec fn is_between(day: Date, one: Date, other: Date) -> Bool {
+  min(one.day_number(), other.day_number())
+    <= day.day_number()
+    <= max(one.day_number(), other.day_number())
 }

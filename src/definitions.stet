@@ -40,6 +40,10 @@ pub fn Definition.group_of(self, record: Values, today: Date) -> Group {
 
 // Returns some days around `today`, on each of which the record has the group that it has today.
 pub fn Definition.steady_group_days(self, record: Values, today: Date) -> Days {
+  claim result.has(today) and every day: Date {
+    if result.has(day) { @group_of(record, day) == @group_of(record, today) }
+  }
+
   some(Grouping { field, by: :urgency }) = @grouping else return Days {}
   some(:date(due)) = record.get(field) else return Days {}
   side_of(Unit.week.start_of(Unit.week.number_of(due)), today)

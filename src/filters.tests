@@ -99,7 +99,7 @@ test "a filter's answer is the same on each of its steady days" (
 ) {
   matcher = Filter.field(0, :compare_to_period(comparison, period)).matcher()
   record: Values = Map.of_pairs([(0, Value.date(due))])
-  steady = matcher.steady_days(record, today)
+  steady = matcher.steady_days(record, Context { reader: "ann", today })
   expect steady.has(today)
   expect matcher.matches(record, Context { reader: "ann", today: steady.nearest(other) })
     == matcher.matches(record, Context { reader: "ann", today })
