@@ -1,41 +1,38 @@
 // Finding the edit or the date that's responsible for a change in a report. It's the last step of
 // the timeline that made a difference to it.
+part proofs/causes
+
 import time { Date }
-import ./days { Days }
+import ./days { Days, is_between }
 import ./definitions { Definition, Group }
 import ./filters { Context }
 import ./history { Version }
-import ./invariants
-import ./membership { Lens, Point, Reading, Span, group_then, row_then, values_then }
+import ./invariants { is_valid }
+import ./membership { Lens, Point, Span, group_then, is_lens, row_then, values_then }
 import ./reports { Change }
 import ./state { State }
-import ./timeline { Step, are_last_steps, nothing_happens }
+import ./timeline { Step, Subject, are_last_steps, is_real, is_start, nothing_happens }
 import ./values { Values }
 import ./views
 
-// An arrival or a departure is about whether the record matches, so a later change of group doesn't
-// take the blame for it. A move is about the record's group, even while it doesn't match.
-pub spec fn differs(
-  state: State,
-  reading: Reading,
-  change: Change,
-  one: Point,
-  other: Point,
-) -> Bool {
-  id = change.row.id
+// Each record really did arrive or leave, or else has another group.
+pub spec fn are_changes(state: State, span: Span, changes: [Change]) -> Bool {
+  span.from.revision <= span.to.revision
+    and every change in changes { is_change(state, span, change) }
+}
+
+spec fn is_change(state: State, span: Span, change: Change) -> Bool {
+  (Span { reading, from, to }, id) = (span, change.row.id)
   if change.kind is :moved(_) {
-    group_then(state, reading, one, id) != group_then(state, reading, other, id)
+    group_then(state, reading, from, id) != group_then(state, reading, to, id)
   } else {
-    (row_then(state, reading, one, id) is none) != (row_then(state, reading, other, id) is none)
+    (row_then(state, reading, from, id) is none) != (row_then(state, reading, to, id) is none)
   }
 }
 
-pub spec fn are_changes(state: State, span: Span, changes: [Change]) -> Bool {
-  span.from.revision <= span.to.revision
-    and every change in changes { differs(state, span.reading, change, span.from, span.to) }
-}
-
-// The part of a record's place in a view that a change is about.
+// The part of a record's place in a view that a change is about. An arrival or a departure is about
+// whether it matches, so a later change of group doesn't take the blame for it. A move is about its
+// group, even while it doesn't match.
 type Standing = listed(Bool) | grouped(Group?)
 
 fn standing_of(change: Change, lens: Lens, record: Frozen<Values>?, day: Date) -> Standing {
@@ -67,36 +64,85 @@ fn Likeness.covers(self, change: Change) -> Bool {
   if change.kind is :moved(_) { @grouping } else { @filter }
 }
 
+// The filter, or for a move the grouping, is the same at both visits.
+spec fn has_stayed(state: State, span: Span, change: Change) -> Bool {
+  history.latest(state.definitions, span.reading.view, span.from.revision) is some(was)
+    and history.latest(state.definitions, span.reading.view, span.to.revision) is some(now)
+    and if change.kind is :moved(_) {
+      was.value.grouping == now.value.grouping
+    } else {
+      was.value.filter == now.value.filter
+    }
+}
+
+// If it has stayed, the view's edits are no part of the timeline.
+spec fn subject_of(state: State, span: Span, change: Change) -> Subject {
+  Subject {
+    record: change.row.id,
+    view: if has_stayed(state, span, change) { none } else { span.reading.view },
+  }
+}
+
+// And the view is then taken to have had its later definition all along.
+spec fn defined_at(state: State, span: Span, change: Change, revision: Int) -> Int {
+  if has_stayed(state, span, change) { span.to.revision } else { revision }
+}
+
+spec fn standing_then(state: State, span: Span, change: Change, point: Point) -> Standing? {
+  revision = defined_at(state, span, change, point.revision)
+  definition = (try history.latest(state.definitions, span.reading.view, revision)).value
+  record = values_then(state, point, change.row.id)
+  context = Context { reader: span.reading.reader, today: point.day }
+  if change.kind is :moved(_) {
+    Standing.grouped(
+      if record is some(values) { definition.group_of(values, point.day) } else { none }
+    )
+  } else {
+    Standing.listed(record is some(values) and definition.filter.matcher().accepts(values, context))
+  }
+}
+
+spec fn differs(state: State, span: Span, change: Change, one: Point, other: Point) -> Bool {
+  standing_then(state, span, change, one) != standing_then(state, span, change, other)
+}
+
 // The step really happened between the two visits. It left the record as the later one finds it,
 // which it wasn't just before, and no step after it made a difference.
 pub spec fn is_cause(state: State, span: Span, change: Change, cause: Step) -> Bool {
   opaque
 
-  Span { reading, from, to } = span
-  cause.after.revision <= to.revision
-    and differs(state, reading, change, cause.before, to)
-    and not differs(state, reading, change, cause.after, to)
-    and any later: Later {
-      timeline.is_real(state, reading.view, change.row.id, from, cause)
-        and nothing_happens(state, reading.view, change.row.id, cause.after, later.start)
-        and makes_no_difference(state, reading, change, from, to, later)
-    }
+  is_real(state, subject_of(state, span, change), span.from, cause)
+    and differs(state, span, change, cause.before, span.to)
+    and is_settled(state, span, change, cause.after)
 }
 
-// Every step from `start` to the later visit, newest first.
-spec data Later { start: Point, steps: List<Step> }
+// The record stands as the later visit finds it, and no step from here to there makes a difference.
+spec fn is_settled(state: State, span: Span, change: Change, point: Point) -> Bool {
+  opaque
+
+  claim if result {
+    point.revision <= span.to.revision and not differs(state, span, change, point, span.to)
+  }
+
+  point.revision <= span.to.revision
+    and not differs(state, span, change, point, span.to)
+    and any later: Later { makes_no_difference(state, span, change, point, later) }
+}
+
+// Every step from some point to the later visit, newest first.
+spec data Later { steps: List<Step> }
 
 spec fn makes_no_difference(
   state: State,
-  reading: Reading,
+  span: Span,
   change: Change,
-  from: Point,
-  to: Point,
+  point: Point,
   later: Later,
 ) -> Bool {
-  later.start == timeline.reached(to, later.steps, later.steps.size)
-    and are_last_steps(state, reading.view, change.row.id, from, to, later.steps)
-    and every step in later.steps { not differs(state, reading, change, step.before, step.after) }
+  subject = subject_of(state, span, change)
+  nothing_happens(state, subject, point, timeline.reached(span.to, later.steps, later.steps.size))
+    and are_last_steps(state, subject, span.from, span.to, later.steps)
+    and every step in later.steps { not differs(state, span, change, step.before, step.after) }
 }
 
 // The search for one change's cause, which goes back in time from the later visit.
@@ -113,7 +159,14 @@ data Search {
 
 fn values_of(found: (Int, Version<Frozen<Values>?>)?) -> Frozen<Values>? { (try found).1.value }
 
-fn start_search(state: State, change: Change, lens: Lens, point: Point) -> Search {
+fn start_search(state: State, span: Span, change: Change, lens: Lens) -> Search {
+  claim if span.from.revision <= span.to.revision
+      and is_lens(state, span.reading, span.to.revision, lens) {
+    result.cause is none and result.point == span.to and is_sound(state, span, change, result)
+  }
+
+  proof settled_at_the_end(state, span, change)
+  point = span.to
   version = history.version_at(state.record_versions, change.row.id, point.revision)
   values = values_of(version)
   Search {
@@ -124,12 +177,37 @@ fn start_search(state: State, change: Change, lens: Lens, point: Point) -> Searc
   }
 }
 
-// Goes back over a step, unless it's the cause. The lens and `@version` are from just before it.
-fn Search.cross(edit self, change: Change, lens: Lens, step: Step) {
+// Goes back over a step, unless it's the cause. The lens is from just before it.
+fn Search.cross(edit self, state: State, span: Span, change: Change, lens: Lens, step: Step) {
+  proved require if is_valid(state) {
+    can_cross(state, span, change, self, step) and suits(state, span, change, step.before, lens)
+  }
+
+  claim if is_valid(state) {
+    is_sound(state, span, change, self) and if @cause is none { @point == step.before }
+  }
+
+  if step.event is :record_edit(_) {
+    @version = history.version_at(state.record_versions, change.row.id, step.before.revision)
+  }
+
   values = values_of(@version)
-  if standing_of(change, lens, values, step.before.day) != @outcome {
+  proof if is_valid(state) and step.event is :view_edit(_) {
+    history.quiet_keeps_latest(
+      state.record_versions, change.row.id, step.before.revision, step.after.revision,
+    )
+  }
+
+  prove if is_valid(state) {
+    history.is_version_at(state.record_versions, change.row.id, step.before.revision, @version)
+  }
+
+  standing = standing_of(change, lens, values, step.before.day)
+  prove if is_valid(state) { standing_then(state, span, change, step.before) == standing }
+  if standing != @outcome {
     @cause = step
   } else {
+    proof if is_valid(state) { settled_before_step(state, span, change, step) }
     @point = step.before
     @steady = steady_days(change, lens, values, step.before.day)
   }
@@ -137,80 +215,156 @@ fn Search.cross(edit self, change: Change, lens: Lens, step: Step) {
 
 // Goes back over the record's edits and the midnights, until it finds the cause or reaches `start`.
 // The view is as the lens has it for all of that time.
-fn Search.go_back(edit self, state: State, change: Change, lens: Lens, start: Point) {
+fn Search.go_back(edit self, state: State, span: Span, change: Change, lens: Lens, start: Point) {
+  proved require if is_valid(state) { can_go_back(state, span, change, self, lens, start) }
+  claim if is_valid(state) {
+    is_sound(state, span, change, self) and if @cause is none { @point == start }
+  }
+
+  claim if old @cause is not none { @cause is not none }
+
   while @cause is none {
+    invariant if is_valid(state) { can_go_back(state, span, change, self, lens, start) }
+    invariant if old @cause is not none { @cause is not none }
+
     edited = timeline.record_edit(@version, start)
+    stop = edited?.after else start
 
     // A mark may be years old, so skip the midnights that can't make a difference.
-    stop = edited?.after else start
-    @point = Point { revision: stop.revision, day: @steady.nearest(stop.day) }
+    reached = Point { revision: stop.revision, day: @steady.nearest(stop.day) }
+    proof if is_valid(state) { can_skip(state, span, change, self, stop, reached) }
+    @point = reached
 
-    step = timeline.last_step(edited, start, @point) else return
-    if step.event is not :new_day {
-      @version = history.version_at(state.record_versions, change.row.id, step.before.revision)
+    step = if reached.day != stop.day {
+      timeline.last_midnight(stop, reached.day)
+    } else {
+      edited else return
     }
 
-    @cross(change, lens, step)
+    proof if is_valid(state) {
+      same_definition(state, span, change, start.revision, step.before.revision)
+    }
+
+    @cross(state, span, change, lens, step)
   }
 }
 
-// Returns the cause of each change. The searches go back together, so that each of the view's
-// definitions is looked up and made ready once for all of them.
-pub fn causes_of(state: State, span: Span, changes: [Change]) -> List<Step> {
-  proved require if invariants.is_valid(state) { are_changes(state, span, changes) }
+// Goes back over an edit of the view. The lens is from just before it.
+fn Search.pass(
+  edit self,
+  state: State,
+  span: Span,
+  change: Change,
+  lens: Lens,
+  step: Step,
+  alike: Likeness,
+) {
+  proved require if is_valid(state) {
+    is_sound(state, span, change, self)
+      and if @cause is none {
+        step.event is :view_edit(_)
+          and can_cross(state, span, change, self, step)
+          and suits(state, span, change, step.before, lens)
+          and is_likeness(state, span, step, alike)
+      }
+  }
 
+  claim if is_valid(state) {
+    is_sound(state, span, change, self) and if @cause is none { @point == step.before }
+  }
+
+  claim if old @cause is not none { @cause is not none }
+
+  if @cause is not none { return }
+  if not alike.covers(change) { return @cross(state, span, change, lens, step) }
+  proof if is_valid(state) { can_pass(state, span, change, self, step, alike) }
+  @point = step.before
+}
+
+// Returns the cause of each change, or none only if the state isn't valid. The searches go back
+// together, so that each of the view's definitions is looked up and made ready once for them all.
+pub fn causes_of(state: State, span: Span, changes: [Change]) -> List<Step?> {
+  proved require if is_valid(state) { are_changes(state, span, changes) }
+
+  // Every change has a cause.
   claim result.size == changes.size
-  claim if invariants.is_valid(state) {
-    every i, change in changes { is_cause(state, span, change, result[i]) }
+  claim if is_valid(state) {
+    every i, change in changes {
+      result[i] is some(cause) and is_cause(state, span, change, cause)
+    }
   }
 
   Span { reading, from, to } = span
-  var revision = to.revision, lens = reading.lens_at(state, revision)
-  var searches = changes.map(change => start_search(state, change, lens, to))
+  var point = to, lens = reading.lens_at(state, to.revision)
 
   // If the filter or the grouping is the same at both visits, it's taken to have stayed so.
   stayed = likeness(views.definition_at(state, reading.view, from.revision), lens.definition)
-  for at, change in changes {
-    if stayed.covers(change) { searches[at].go_back(state, change, lens, from) }
-  }
-
+  var searches = changes.map(change => first_search(state, span, change, lens, stayed))
   while searches.any(search => search.cause is none) {
-    edited = timeline.last_view_edit(state, reading.view, from, revision)
+    invariant searches.size == changes.size
+    invariant if is_valid(state) {
+      from.revision <= point.revision
+        and is_lens(state, reading, point.revision, lens)
+        and every i, change in changes { is_at(state, span, change, searches[i], point) }
+    }
+
+    edited = timeline.last_view_edit(state, reading.view, from, point.revision)
     start = edited?.after else from
-    for at, change in changes { searches[at].go_back(state, change, lens, start) }
+    for at, change in changes {
+      invariant searches.size == changes.size
+      invariant if is_valid(state) {
+        every i, each in changes {
+          is_at(state, span, each, searches[i], if i < at { start } else { point })
+        }
+      }
+
+      searches[at].go_back(state, span, change, lens, start)
+    }
+
+    proof if is_valid(state) and edited is none {
+      prove every i, change in changes { searches[i].cause is not none } by {
+        is_unsettled_at_first(state, span, change)
+      }
+    }
 
     step = edited else break
-    revision = step.before.revision
-    definition = views.definition_at(state, reading.view, revision)
+    point = step.before
+    definition = views.definition_at(state, reading.view, point.revision)
     alike = likeness(definition, lens.definition)
     if alike.filter {
       lens.definition = definition
     } else {
-      lens = reading.lens_at(state, revision)
+      lens = reading.lens_at(state, point.revision)
     }
 
     for at, change in changes {
-      if searches[at].cause is not none { continue }
-      if alike.covers(change) {
-        searches[at].point = step.before
-      } else {
-        searches[at].cross(change, lens, step)
+      invariant searches.size == changes.size
+      invariant if is_valid(state) {
+        every i, each in changes {
+          is_at(state, span, each, searches[i], if i < at { point } else { start })
+        }
       }
+
+      searches[at].pass(state, span, change, lens, step, alike)
     }
   }
 
-  searches.map(search => search.cause else panic("nothing changes without a step that changes it"))
+  searches.map(search => search.cause)
 }
 
-proof fn nothing_differs(state: State, reading: Reading, change: Change, from: Point, to: Point) {
-  require nothing_happens(state, reading.view, change.row.id, from, to)
-  claim not differs(state, reading, change, from, to)
-  claim identical(values_then(state, from, change.row.id), values_then(state, to, change.row.id))
-  claim identical(
-    history.latest(state.definitions, reading.view, from.revision),
-    history.latest(state.definitions, reading.view, to.revision),
-  )
+// Starts a search, and finishes it if the view's edits don't count for this change.
+fn first_search(state: State, span: Span, change: Change, lens: Lens, stayed: Likeness) -> Search {
+  proved require if is_valid(state) {
+    span.from.revision <= span.to.revision
+      and is_change(state, span, change)
+      and is_lens(state, span.reading, span.to.revision, lens)
+      and stayed.covers(change) == has_stayed(state, span, change)
+  }
 
-  history.quiet_keeps_latest(state.record_versions, change.row.id, from.revision, to.revision)
-  history.quiet_keeps_latest(state.definitions, reading.view, from.revision, to.revision)
+  claim if is_valid(state) { is_at(state, span, change, result, span.to) }
+
+  var search = start_search(state, span, change, lens)
+  if stayed.covers(change) { search.go_back(state, span, change, lens, span.from) }
+  proof if is_valid(state) { is_unsettled_at_first(state, span, change) }
+  search
 }

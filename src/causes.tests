@@ -1,6 +1,7 @@
 import ./definitions { Definition, Grouping }
 import ./fields { FieldId }
-import ./filters { Comparison, Context, Filter, Period, Unit }
+import ./filters { Comparison, Filter, Period, Unit }
+import ./membership { Reading }
 import ./samples { date, stamp, text }
 import ./values { Value }
 import ./views
@@ -36,7 +37,7 @@ test "a change still has a cause if the clock was set back, or far ahead" {
   reading = Reading { view: "v", reader: "ann" }
   [change] = reports.compare(reading.rows_at(state, from), reading.rows_at(state, to))
     else panic("one change")
-  step = causes_of(state, Span { reading, from, to }, [change])[0]
+  step = causes_of(state, Span { reading, from, to }, [change])[0] else panic("it has a cause")
   expect change.kind is :left and step.event is :new_day and step.after.day == date("2027-02-28")
 }
 
@@ -194,7 +195,8 @@ test "each cause is the last edit or midnight that made the difference" (
   }
 }
 
-fn event_of(step: Step) -> Text {
+fn event_of(cause: Step?) -> Text {
+  step = cause else return "no cause"
   if step.event is :new_day { "{step.after.day}" } else { "edit {step.after.revision}" }
 }
 
@@ -218,17 +220,17 @@ fn report_after(first: Definition, terms: [Term; 2], actions: [Action]) -> List<
   reading = Reading { view: "v", reader: "ann" }
   changes = reports.compare(reading.rows_at(state, from), reading.rows_at(state, to))
   causes = causes_of(state, Span { reading, from, to }, changes)
-  List.filled_by(
-    changes.size,
-    at => (
-      changes[at],
-      match causes[at].event {
-        :record_edit(made) => "{made.by.name} edited it on {made.day}"
-        :view_edit(_) => "the view was edited"
-        :new_day => "{causes[at].after.day} began"
-      },
-    ),
-  )
+  List.filled_by(changes.size, at => (changes[at], described(causes[at])))
+}
+
+// This leaves out the revision, which other saves would change.
+fn described(cause: Step?) -> Text {
+  step = cause else panic("a change has a cause")
+  match step.event {
+    :record_edit(made) => "{made.by.name} edited it on {made.day}"
+    :view_edit(_) => "the view was edited"
+    :new_day => "{step.after.day} began"
+  }
 }
 
 test "if my view is the same at both visits, its edits between them change nothing" (

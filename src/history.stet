@@ -41,6 +41,22 @@ pub proof fn quiet_keeps_latest<T: Copy + Owned>(
   if from < to { quiet_keeps_latest(history, id, from, to - 1) }
 }
 
+// `found` is the version that was current at `revision`, with the revision that made it.
+pub spec fn is_version_at<T: Copy + Owned>(
+  history: History<T>,
+  id: Text,
+  revision: Int,
+  found: (Int, Version<T>)?,
+) -> Bool {
+  match found {
+    some((made, version)) => made <= revision
+      and identical(history.row((id, made)), some(version))
+      and is_quiet(history, id, made, revision)
+      and identical(latest(history, id, revision), some(version))
+    none => not exists_at(history, id, revision) and latest(history, id, revision) is none
+  }
+}
+
 // Returns the version that was current at `revision`, and the revision that made it, or none if
 // there wasn't one yet.
 pub fn version_at<T: Copy + Owned>(

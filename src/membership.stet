@@ -32,7 +32,7 @@ pub spec fn row_then(state: State, reading: Reading, point: Point, id: Text) -> 
   definition = (try history.latest(state.definitions, reading.view, point.revision)).value
   values = try values_then(state, point, id)
   context = Context { reader: reading.reader, today: point.day }
-  if not definition.filter.matcher().matches(values, context) { return none }
+  if not definition.filter.matcher().accepts(values, context) { return none }
   Row { id, values, group: definition.group_of(values, point.day) }
 }
 

@@ -135,7 +135,8 @@ pub fn report_reply(
   steps = previous.map(from => causes.causes_of(state, Span { reading, from, to: now }, page.items))
   shown = List.filled_by(page.items.size, at => {
     change = page.items[at]
-    step = (steps else return show_change(schema, change, :first_visit))[at]
+    found = steps else return show_change(schema, change, :first_visit)
+    step = found[at] else panic("nothing changes without a step that changes it")
     show_change(schema, change, cause_json.show_cause(state, schema, change.row.id, step))
   })
 

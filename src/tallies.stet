@@ -87,8 +87,10 @@ fn are_news(state: State, span: Span, changes: [Change]) -> List<Bool> {
     }
   }
 
-  causes.causes_of(state, span, changes)
-    .map(cause => not cause.event.is_edit_by(span.reading.reader))
+  causes.causes_of(state, span, changes).map(found => {
+    cause = found else panic("nothing changes without a step that changes it")
+    not cause.event.is_edit_by(span.reading.reader)
+  })
 }
 
 // Causes are quicker to find together, but a page of views hasn't the memory for all of theirs.
