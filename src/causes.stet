@@ -1,5 +1,6 @@
 // Finding the edit or the date that's responsible for a change in a report. It's the last step of
-// the timeline that made a difference to it.
+// the timeline that made a difference to it. If the part of the view that the change is about is
+// the same at both visits, the view's edits are left out of that timeline.
 part proofs/causes
 
 import time { Date }
@@ -159,7 +160,7 @@ data Search {
 
 fn values_of(found: (Int, Version<Frozen<Values>?>)?) -> Frozen<Values>? { (try found).1.value }
 
-fn start_search(state: State, span: Span, change: Change, lens: Lens) -> Search {
+fn new_search(state: State, span: Span, change: Change, lens: Lens) -> Search {
   claim if span.from.revision <= span.to.revision
       and is_lens(state, span.reading, span.to.revision, lens) {
     result.cause is none and result.point == span.to and is_sound(state, span, change, result)
@@ -192,12 +193,6 @@ fn Search.cross(edit self, state: State, span: Span, change: Change, lens: Lens,
   }
 
   values = values_of(@version)
-  proof if is_valid(state) and step.event is :view_edit(_) {
-    history.quiet_keeps_latest(
-      state.record_versions, change.row.id, step.before.revision, step.after.revision,
-    )
-  }
-
   prove if is_valid(state) {
     history.is_version_at(state.record_versions, change.row.id, step.before.revision, @version)
   }
@@ -225,7 +220,6 @@ fn Search.go_back(edit self, state: State, span: Span, change: Change, lens: Len
 
   while @cause is none {
     invariant if is_valid(state) { can_go_back(state, span, change, self, lens, start) }
-    invariant if old @cause is not none { @cause is not none }
 
     edited = timeline.record_edit(@version, start)
     stop = edited?.after else start
@@ -249,8 +243,8 @@ fn Search.go_back(edit self, state: State, span: Span, change: Change, lens: Len
   }
 }
 
-// Goes back over an edit of the view. The lens is from just before it.
-fn Search.pass(
+// Like `cross`, but it doesn't try the record again if the edit left this change's part alone.
+fn Search.cross_view_edit(
   edit self,
   state: State,
   span: Span,
@@ -281,6 +275,22 @@ fn Search.pass(
   @point = step.before
 }
 
+// Starts a search, and finishes it if the view's edits don't count for this change.
+fn start_search(state: State, span: Span, change: Change, lens: Lens, stayed: Likeness) -> Search {
+  proved require if is_valid(state) {
+    span.from.revision <= span.to.revision
+      and is_change(state, span, change)
+      and is_lens(state, span.reading, span.to.revision, lens)
+      and stayed.covers(change) == has_stayed(state, span, change)
+  }
+
+  claim if is_valid(state) { is_at(state, span, change, result, span.to) }
+
+  var search = new_search(state, span, change, lens)
+  if stayed.covers(change) { search.go_back(state, span, change, lens, span.from) }
+  search
+}
+
 // Returns the cause of each change, or none only if the state isn't valid. The searches go back
 // together, so that each of the view's definitions is looked up and made ready once for them all.
 pub fn causes_of(state: State, span: Span, changes: [Change]) -> List<Step?> {
@@ -299,9 +309,8 @@ pub fn causes_of(state: State, span: Span, changes: [Change]) -> List<Step?> {
 
   // If the filter or the grouping is the same at both visits, it's taken to have stayed so.
   stayed = likeness(views.definition_at(state, reading.view, from.revision), lens.definition)
-  var searches = changes.map(change => first_search(state, span, change, lens, stayed))
+  var searches = changes.map(change => start_search(state, span, change, lens, stayed))
   while searches.any(search => search.cause is none) {
-    invariant searches.size == changes.size
     invariant if is_valid(state) {
       from.revision <= point.revision
         and is_lens(state, reading, point.revision, lens)
@@ -311,7 +320,6 @@ pub fn causes_of(state: State, span: Span, changes: [Change]) -> List<Step?> {
     edited = timeline.last_view_edit(state, reading.view, from, point.revision)
     start = edited?.after else from
     for at, change in changes {
-      invariant searches.size == changes.size
       invariant if is_valid(state) {
         every i, each in changes {
           is_at(state, span, each, searches[i], if i < at { start } else { point })
@@ -338,33 +346,15 @@ pub fn causes_of(state: State, span: Span, changes: [Change]) -> List<Step?> {
     }
 
     for at, change in changes {
-      invariant searches.size == changes.size
       invariant if is_valid(state) {
         every i, each in changes {
           is_at(state, span, each, searches[i], if i < at { point } else { start })
         }
       }
 
-      searches[at].pass(state, span, change, lens, step, alike)
+      searches[at].cross_view_edit(state, span, change, lens, step, alike)
     }
   }
 
   searches.map(search => search.cause)
-}
-
-// Starts a search, and finishes it if the view's edits don't count for this change.
-fn first_search(state: State, span: Span, change: Change, lens: Lens, stayed: Likeness) -> Search {
-  proved require if is_valid(state) {
-    span.from.revision <= span.to.revision
-      and is_change(state, span, change)
-      and is_lens(state, span.reading, span.to.revision, lens)
-      and stayed.covers(change) == has_stayed(state, span, change)
-  }
-
-  claim if is_valid(state) { is_at(state, span, change, result, span.to) }
-
-  var search = start_search(state, span, change, lens)
-  if stayed.covers(change) { search.go_back(state, span, change, lens, span.from) }
-  proof if is_valid(state) { is_unsettled_at_first(state, span, change) }
-  search
 }

@@ -177,7 +177,6 @@ fn Filter.steady_days(self, record: Values, context: Context) -> Days {
     :all_of(parts) | :any_of(parts) => {
       var steady = Days {}
       for at, part in parts {
-        invariant steady.has(context.today)
         invariant every done in parts[..at] { done.is_steady(record, context, steady) }
 
         steady = steady.overlap(part.steady_days(record, context))

@@ -64,8 +64,6 @@ spec fn is_likeness(state: State, span: Span, step: Step, alike: Likeness) -> Bo
 proof fn is_unsettled_at_first(state: State, span: Span, change: Change) {
   require is_change(state, span, change)
   claim not is_settled(state, span, change, span.from)
-
-  prove differs(state, span, change, span.from, span.to)
 }
 
 proof fn settled_at_the_end(state: State, span: Span, change: Change) {
@@ -94,10 +92,6 @@ proof fn same_definition(state: State, span: Span, change: Change, from: Int, to
     history.latest(state.definitions, span.reading.view, defined_at(state, span, change, from)),
     history.latest(state.definitions, span.reading.view, defined_at(state, span, change, to)),
   )
-
-  if not has_stayed(state, span, change) {
-    history.quiet_keeps_latest(state.definitions, span.reading.view, from, to)
-  }
 }
 
 proof fn settled_before_lull(state: State, span: Span, change: Change, from: Point, to: Point) {
@@ -107,11 +101,6 @@ proof fn settled_before_lull(state: State, span: Span, change: Change, from: Poi
 
   same_definition(state, span, change, from.revision, to.revision)
   history.quiet_keeps_latest(state.record_versions, change.row.id, from.revision, to.revision)
-  prove every later: Later {
-    if makes_no_difference(state, span, change, to, later) {
-      makes_no_difference(state, span, change, from, later)
-    }
-  }
 }
 
 // `first` and `last` are days on the way from `start`, and no midnight between them matters.
@@ -167,9 +156,6 @@ proof fn can_skip(
   history.quiet_keeps_latest(
     state.record_versions, change.row.id, stop.revision, search.point.revision,
   )
-  prove every day: Date {
-    not differs(state, span, change, Point { ..stop, day }, Point { ..search.point, day })
-  }
 
   settled_before_lull(state, span, change, Point { ..stop, day: search.point.day }, search.point)
   settled_before_midnights(state, span, change, stop, point.day, search.point.day)
