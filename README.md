@@ -77,15 +77,15 @@ A date can also be compared with `today`, `this_week` or `this_month`, with an o
 
 **A group** is `{"field"}`. For a date, add `"by": "urgency"` to get the groups `overdue`, `today`, `this_week` and `later`. **A sort** is a list of `{"field", "descending"}`. Choices are grouped and sorted in their field's order, as it was when the visit was opened.
 
-**A cause's** `type` is `record_created`, `record_edited`, `record_deleted` or `view_edited`, with `by` and `at`, or `date_changed`, with the `date` that began. On a first visit everything arrives, with the cause `first_visit`.
+**A cause's** `type` is `record_created`, `record_edited`, `record_deleted` or `view_edited`, with `by` and `at`, or `date_changed`, with the `date` that began. On a first visit everything arrives, with the cause `first_visit`. If the filter is the same at both visits, no edit of the view is the cause of an arrival or a departure, and likewise for the grouping and a move.
 
 **An entry in the inbox** has the view's `id`, `name` and `owner`, your `mark`, and the `previous_total`, `arrived`, `left`, `moved` and `total` of the report that you'd get by opening it now. `news` is how many of those changes have a cause other than your own edit of a record or of the view. Reading the inbox makes no visit and changes nothing.
 
 **Limits.** 100,000 records, with 16 KiB of text each; 100 fields, with 200 choices each; 200 views for each member, with 100 filter parts, 16 levels and 5 sort terms each; and the last 100 visits of each reader to each view, along with any that was the mark when one of those was opened. Numbers are under 10^14, with up to four decimal places. A request's body may have 64 KiB, or 320 KiB for a field or a record.
 
-**Time.** Each page scans the list, which takes about 0.2 s at 100,000 records, and a second more for each million that have been deleted. A report scans it twice. `contains` adds about a second for each 200 MB of text that isn't ASCII, and less for ASCII. A report also goes back through the edits and days since each change's cause. A request gets 504 after 30 s, so if a view or a record has had tens of thousands of edits, ask for a smaller `limit`. When many slow reads run at once, others may get 429.
+**Time.** Each page scans the list, which takes about 0.2 s at 100,000 records, and a second more for each million that have been deleted. A report scans it twice. `contains` adds about a second for each 200 MB of text that isn't ASCII, and usually less for ASCII (REVIEWS.md has an exception). A report also goes back through the edits since each change's cause. A request gets 504 after 30 s, so if a view or a record has had tens of thousands of edits, ask for a smaller `limit`. When many slow reads run at once, others may get 429.
 
-An inbox scans the list once for its whole page, and tries each view's filter twice on each record. For 20 views such as "mine, due this week" that takes about a second. It also looks for the cause of each change in a record or a view that you've edited since the mark. So if you follow many views that search long texts, or have redefined many large ones, ask for a smaller `limit`.
+An inbox scans the list once for its whole page, and tries each view's filter twice on each record. For 20 views such as "mine, due this week" that takes about a second. It also looks for the cause of each change in a record or a view that you've edited since the mark. If that's all 100,000 records, the 20 views take about three seconds, however old the marks are. That search tries a record again for each of its edits, and for each day on which a relative term changes its answer for that record. If the filter isn't the one that you marked, it also tries each filter since, though not each sort. So if you follow many views that search long texts, have dozens of relative terms or have had many filters, ask for a smaller `limit`.
 
 **Memory.** Each edit saves a whole copy of the record, or of all the fields, in memory, and no copy is ever removed. When memory is nearly full, members' writes get 507, including deleting a record and opening a view. Restart with a larger `STET_MEMORY` to go on.
 
@@ -124,7 +124,7 @@ Only tested: that a choice which is added later goes last, and that groups and s
 - A report between two visits that are kept is never refused while the reader may see the view. It starts from `since`, or else the mark that its visit was opened with, or else the visit before.
 - The earlier visit's records, plus the arrivals, minus the departures, are exactly the later visit's. Each change is real, no record is reported twice, and no change of group is missed.
 - A reply counts all of those changes, so `previous_total + arrived - left = total`. Its pages give each change once, and have the same counts and changes whenever they're read.
-- Every change since an earlier visit has a cause. It's a saved edit of that record or that view, or a midnight, between the two visits. It's the last one that brought the record in, took it out or changed its group. So undoing an edit can take the blame from an earlier one (REVIEWS.md). If the clock was set back, going back a day counts as a midnight.
+- Every change since an earlier visit has a cause. It's a saved edit of that record or that view, or a midnight, between the two visits. It's the last one that brought the record in, took it out or changed its group. If the filter is the same at both visits, that's judged for an arrival or a departure as if the view hadn't been edited between them, and likewise for the grouping and a move. Otherwise, and for a record's edits, undoing an edit can take the blame from an earlier one. If the clock was set back, going back a day counts as a midnight.
 - The reply names that cause: whether it was the record or the view, with its `by` and `at`, or else its `date`.
 
 Only tested: whether a record's edit is called a creation, an edit or a deletion, the `fields` that it lists, the values and groups shown with a change (including `from_group`), `first_visit`, and that a report's text is the same each time.
@@ -151,6 +151,7 @@ Nothing checks what a reply's timing gives away. Once a view is shared again, it
 **Also only tested:**
 - Accounts, races, crashes and disk faults.
 - That deleting a view takes little time, however much it was used, and that its visits, marks and definitions are then removed in the background.
-- That a read's memory doesn't grow with the history (src/long_history.tests), and that the largest filters are read in time on ordinary text. REVIEWS.md has two reads that time out.
+- That a read's memory doesn't grow with the history (src/long_history.tests), and that the largest filters are read in time on ordinary text. The first review in REVIEWS.md has a search of repetitive text that still times out.
+- That an inbox is counted in time with an old mark, a long filter or many saves of a sort (src/inbox_speed.tests).
 
-src/main.tests compares pages, reports, causes and inboxes with an independent model, and the scripts in test/ run the built server with a full list. slow/delete_view.py takes a few minutes, so run it by hand.
+src/main.tests compares pages, reports, causes and inboxes with an independent model, src/causes.tests compares causes with another whose clock can go back, and the scripts in test/ run the built server with a full list. slow/delete_view.py takes a few minutes, so run it by hand.

@@ -110,3 +110,7 @@ What it did: the inbox had `arrived` 0 and `total` 0. The visit was dated 2 Marc
 1. **How should a member who forgets their password get back in?** No route resets one, and `ADMIN_NAME` with their name does nothing. The name stays taken, so they need a new account under another name, without their views or marks, and "mine" no longer finds their records. But an administrator who could reset a password could also open that member's private views.
 2. **Should my edit of a record use up a colleague's unread change to it?** Ann follows a board that's grouped by Status. Bo moves a record from Open to Done, and her `news` is 1. Working from her older visit, she moves it to Doing, and so reopens finished work. `news` is now 0, and the report never names Bo, though its cause shows Done to Doing. That follows NOTES.md's rule for causes.
 3. **Should a field's name be allowed invisible characters?** "Title" with a zero-width space after it is accepted beside "Title". So is a name that's only a zero-width space or a NUL. Such a field can be renamed, but not removed.
+
+## 2027-01-07, what became of these
+
+The first review's bug 1 and question 1, and the second's three bugs, are fixed. The first review's bug 2, `contains` on repetitive text, still stands. The owner settled the other questions as the program answered them.
