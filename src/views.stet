@@ -83,6 +83,7 @@ pub fn delete(edit state: State, id: Str, stamp: Stamp) {
 const sweep_size = 1_000
 
 // Removes some of a deleted view's rows. If that may leave any, it's due again just after `now`.
+// allow(slow-guard): its `require` looks up one key.
 pub fn sweep(edit state: State, id: Str, now: Moment) {
   require not state.views.has(id)
 
