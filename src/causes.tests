@@ -2,7 +2,7 @@ import ./definitions { Definition, Grouping }
 import ./fields { FieldId }
 import ./filters { Comparison, Filter, Period, Unit }
 import ./membership { Reading }
-import ./samples { date, stamp, text }
+import ./samples { date, day_at, draft, stamp, text }
 import ./values { Value }
 import ./views
 import ./records
@@ -13,12 +13,7 @@ test "a change still has a cause if the clock was set back, or far ahead" {
     filter: :field(0, :compare_to_period(:equal, Period { unit: :day, ahead: 0 })),
   }
 
-  views.create(edit state, "v", stamp("ann"), views.Draft {
-    name: "Today",
-    is_shared: false,
-    definition: due_today,
-  })
-
+  views.create(edit state, "v", stamp("ann"), draft(due_today, is_shared: false))
   records.create(
     edit state,
     "r",
@@ -76,10 +71,6 @@ fn Design.definition(self, terms: [Term; 2]) -> Definition {
     },
     sort: if @is_sorted { [definitions.SortTerm { field: note }] } else { [] },
   }
-}
-
-fn day_at(days: Int) -> Date {
-  date("2027-03-01").plus_days(days) else panic("that's a date")
 }
 
 type Action = set_due(Member, Slot, Day?) | redefine(Design) | set_clock(Day)
@@ -145,10 +136,6 @@ fn set_due(edit state: State, by: Member, slot: Slot, day: Day?, today: Int) {
   }
 }
 
-fn draft_of(definition: Definition) -> views.Draft {
-  views.Draft { name: "V", is_shared: true, definition }
-}
-
 test "each cause is the last edit or midnight that made the difference" (
   terms: [Term; 2],
   design: Design,
@@ -156,7 +143,7 @@ test "each cause is the last edit or midnight that made the difference" (
   actions: Actions,
 ) {
   var state = State {}, today = 0, edits = List<Edit>()
-  views.create(edit state, "v", stamp("ann"), draft_of(design.definition(terms)))
+  views.create(edit state, "v", stamp("ann"), draft(design.definition(terms)))
   for slot, day in dues { set_due(edit state, :bo, slot, day, today) }
   from = Point { revision: state.revision, day: day_at(today) }
   reading = Reading { view: "v", reader: "ann" }
@@ -171,7 +158,7 @@ test "each cause is the last edit or midnight that made the difference" (
       }
       :redefine(next) => {
         definition = next.definition(terms)
-        views.update(edit state, "v", stamp("ann", "{day_at(today)}"), draft_of(definition))
+        views.update(edit state, "v", stamp("ann", "{day_at(today)}"), draft(definition))
         saved: Saved = :view(definition)
         if state.revision == revision { edits.push(Edit { saved, day: today, revision }) }
       }
@@ -203,19 +190,19 @@ fn event_of(cause: Step?) -> Text {
 // Returns the changes and their causes. The view is saved as it first was just before the end.
 fn report_after(first: Definition, terms: [Term; 2], actions: [Action]) -> List<(Change, Text)> {
   var state = State {}, today = 0
-  views.create(edit state, "v", stamp("ann"), draft_of(first))
+  views.create(edit state, "v", stamp("ann"), draft(first))
   for slot in 0..2 { set_due(edit state, :bo, slot, slot * 9, today) }
   from = Point { revision: state.revision, day: day_at(today) }
   for action in actions {
     made = stamp("ann", "{day_at(today)}")
     match action {
       :set_due(by, slot, day) => set_due(edit state, by, slot, day, today)
-      :redefine(next) => views.update(edit state, "v", made, draft_of(next.definition(terms)))
+      :redefine(next) => views.update(edit state, "v", made, draft(next.definition(terms)))
       :set_clock(day) => today = day
     }
   }
 
-  views.update(edit state, "v", stamp("ann", "{day_at(today)}"), draft_of(first))
+  views.update(edit state, "v", stamp("ann", "{day_at(today)}"), draft(first))
   to = Point { revision: state.revision, day: day_at(today) }
   reading = Reading { view: "v", reader: "ann" }
   changes = reports.compare(reading.rows_at(state, from), reading.rows_at(state, to))

@@ -11,12 +11,12 @@ import ./inbox_routes
 import ./marks
 import ./membership { Reading }
 import ./records { Patch }
-import ./samples { date, person, stamp, text }
+import ./samples { date, day_at, draft, person, stamp, text }
 import ./state { State }
 import ./tallies { Counts }
 import ./values { Value }
 import ./view_routes { Wanted }
-import ./views { Draft }
+import ./views
 import ./visits
 
 const notes = FieldId(0)
@@ -38,11 +38,9 @@ fn mine_and_due(comparison: Comparison, unit: Unit) -> Filter {
   ])
 }
 
-fn shared(definition: Definition) -> Draft { Draft { name: "V", is_shared: true, definition } }
-
 // Ann makes the view, and she and Bo follow it.
 fn follow_new(edit state: State, view: Str, definition: Definition) {
-  views.create(edit state, view, stamp("ann"), shared(definition))
+  views.create(edit state, view, stamp("ann"), draft(definition))
   for reader in ["ann", "bo"] {
     number = visits.open(edit state, view, stamp(reader))
     _ = marks.advance(edit state, Reading { view, reader }, number)
@@ -102,7 +100,7 @@ test "a view is counted in time after 200 saves of its sort" {
   follow_new(edit state, "v", Definition { filter })
   add_records(edit state, 1_000, stamp("bo"), task("Задача", "2027-03-03"))
   for n in 0..200 {
-    views.update(edit state, "v", stamp("ann"), shared(Definition { filter, sort: sort_for(n) }))
+    views.update(edit state, "v", stamp("ann"), draft(Definition { filter, sort: sort_for(n) }))
   }
 
   expect inbox_within(30ms, state, "ann", date("2027-03-01"))
@@ -126,10 +124,6 @@ fn Part.filter(self) -> Filter {
   }
 }
 
-fn days_later(days: Int) -> Date {
-  date("2027-03-01").plus_days(days) else panic("that's a date")
-}
-
 test "a view is counted in time, whatever it asks and however old its mark is" (
   parts: Parts,
   needs_all: Bool,
@@ -147,10 +141,10 @@ test "a view is counted in time, whatever it asks and however old its mark is" (
   add_records(edit state, 200, stamp("ann"), task("Задача", "2020-01-01"))
   follow_new(edit state, "w", views.definition_at(state, "v", state.revision).value)
   for n in 0..200 {
-    records.update(edit state, "r{n}", stamp("ann"), task("Задача", "{days_later(due_after)}"))
+    records.update(edit state, "r{n}", stamp("ann"), task("Задача", "{day_at(due_after)}"))
   }
 
-  expect inbox_within(30ms, state, "ann", days_later(age)).size == 2
+  expect inbox_within(30ms, state, "ann", day_at(age)).size == 2
 }
 
 // What a long run of saves keeps changing. None of them changes whether a record is listed.
@@ -163,7 +157,7 @@ test "a view is counted in time, however its reader has fiddled with it" {
 
   // They may also have changed the filter once, to one that lists the same records.
   changed_at = each(0, 100, 199, 200)
-  var state = State {}, today = days_later(0)
+  var state = State {}, today = day_at(0)
   follow_new(edit state, "v", Definition { filter: first })
   add_records(edit state, 1_000, stamp("bo"), task("Задача", "2027-03-03"))
   for n in 0..200 {
@@ -178,8 +172,8 @@ test "a view is counted in time, however its reader has fiddled with it" {
       :grouping => Definition { filter, grouping: Grouping { field: n % 2 } }
     }
 
-    if pace is :daily { today = days_later(n) }
-    views.update(edit state, "v", stamp("ann", "{today}"), shared(definition))
+    if pace is :daily { today = day_at(n) }
+    views.update(edit state, "v", stamp("ann", "{today}"), draft(definition))
   }
 
   expect inbox_within(30ms, state, "ann", today)

@@ -10,11 +10,11 @@ import ./marks
 import ./membership { Reading }
 import ./records
 import ./report_routes { WantedReport }
-import ./samples { stamp, text }
+import ./samples { draft, stamp, text }
 import ./state { State }
 import ./tallies
 import ./view_routes { Wanted }
-import ./views { Draft }
+import ./views
 import ./visit_routes { WantedPage }
 import ./visits
 
@@ -26,7 +26,7 @@ fn happen(edit state: State, edit now: Stamp, event: Event, n: Int) {
     :record_edit => records.update(edit state, "r", now, Map.of_pairs([(0, some(text("{n}")))]))
     :view_edit => {
       definition = Definition { filter: :negated(:field(0, :contains("not {n}"))) }
-      views.update(edit state, "v", now, Draft { name: "V", is_shared: true, definition })
+      views.update(edit state, "v", now, draft(definition))
     }
     :midnight => now.day = Date.from_day_number(now.day.day_number() + 1)
     :record_comes_and_goes => {
@@ -47,12 +47,7 @@ test "a page, a report and an inbox take little memory, whatever has happened an
   var state = State {}, schema = Schema {}, now = stamp("ann")
   _ = schema.add_field("Title", :text)
   state.save_schema(schema)
-  views.create(edit state, "v", now, Draft {
-    name: "V",
-    is_shared: true,
-    definition: Definition {},
-  })
-
+  views.create(edit state, "v", now, draft())
   _ = visits.open(edit state, "v", now)
 
   // Bo follows the view, and the search for his own edit has to go back through all of the history.

@@ -1,6 +1,6 @@
 import tasks
 import server/scenarios { Reply, day, wait }
-import ./samples { stamp }
+import ./samples { draft, stamp }
 import ./scenes {
   add_record, add_view, edit_record, log_in, mark, my_week, set_up_team, visit, with_server,
 }
@@ -248,8 +248,7 @@ test "a report can be read however often its record was edited" {
   var state = State {}, schema = Schema {}
   cost = schema.add_field("Cost", :number)
   state.save_schema(schema)
-  draft = views.Draft { name: "All", is_shared: false, definition: definitions.Definition {} }
-  views.create(edit state, "v", stamp("ann"), draft)
+  views.create(edit state, "v", stamp("ann"), draft(is_shared: false))
   _ = visits.open(edit state, "v", stamp("ann"))
   records.create(edit state, "r", stamp("bo"), Map())
   for n in 0..5_000 {

@@ -7,7 +7,7 @@ import zone { Zone }
 import ./fields { Field }
 import ./membership { Point }
 import ./records
-import ./samples { date, person, stamp }
+import ./samples { date, draft, person, stamp }
 
 fn sample() -> State {
   var state = State {}, schema = Schema {}
@@ -15,8 +15,7 @@ fn sample() -> State {
   schema.fields[0].add_choice("Open")
   state.save_schema(schema)
   records.create(edit state, "r1", stamp("ann"), Map())
-  draft = views.Draft { name: "All", is_shared: true, definition: Definition {} }
-  views.create(edit state, "v1", stamp("ann"), draft)
+  views.create(edit state, "v1", stamp("ann"), draft())
   _ = visits.open(edit state, "v1", stamp("bo"))
   state
 }
@@ -99,8 +98,8 @@ test "an edit is dated when it's made" {
   )
   rule = "an edit is dated when it's made"
   expect broken_by("ann", state => records.delete(edit state, "r1", wrong)) == rule
-  draft = views.Draft { name: "New", is_shared: false, definition: Definition {} }
-  expect broken_by("ann", state => views.create(edit state, "v2", wrong, draft)) == rule
+  expect broken_by("ann", state => views.create(edit state, "v2", wrong, draft(is_shared: false)))
+    == rule
 }
 
 test "only its owner changes a view" {
@@ -205,8 +204,7 @@ test "a mark only moves forward, to a visit that's kept" {
 
 test "a view's visits, marks and definitions are deleted with it, and no other view's" {
   var state = sample()
-  draft = views.Draft { name: "Other", is_shared: true, definition: Definition {} }
-  views.create(edit state, "v10", stamp("ann"), draft)
+  views.create(edit state, "v10", stamp("ann"), draft())
   _ = visits.open(edit state, "v10", stamp("bo"))
   for view in ["v1", "v10"] { state.marks.put((view, "bo"), 1) }
   views.delete(edit state, "v1", stamp("ann"))

@@ -1,12 +1,11 @@
 // main.tests has one view and a clock that only goes forward. Here several views are counted
 // together, each from its own point, and compared with their reports.
-import time { Date }
 import ./definitions { Definition, Grouping }
 import ./fields { FieldId }
 import ./filters { Filter, Period }
-import ./samples { date, person, stamp }
+import ./samples { day_at, draft, person, stamp }
 import ./values { Value }
-import ./views { Draft }
+import ./views
 
 type Member = ann | bo
 type Slot = Int where 0 <= it <= 2
@@ -16,7 +15,7 @@ type Preset = mine | due_today | my_week
 const owner = FieldId(0)
 const due = FieldId(1)
 
-fn Preset.draft(self) -> Draft {
+fn Preset.definition(self) -> Definition {
   is_mine: Filter = :field(owner, :is_me)
   filter: Filter = match self {
     :mine => is_mine
@@ -25,11 +24,8 @@ fn Preset.draft(self) -> Draft {
       :all_of([is_mine, :field(due, :compare_to_period(:equal, Period { unit: :week, ahead: 0 }))])
   }
 
-  definition = Definition { filter, grouping: Grouping { field: due, by: :urgency } }
-  Draft { name: "V", is_shared: true, definition }
+  Definition { filter, grouping: Grouping { field: due, by: :urgency } }
 }
-
-fn day_at(days: Int) -> Date { Date.from_day_number(date("2027-03-01").day_number() + days) }
 
 type Action =
   | save(by: Member, record: Slot, owner: Member, due: Days)
@@ -61,7 +57,7 @@ fn counts_of_report(state: State, span: Span) -> Counts {
 test "views that are counted together get the counts of their reports" (actions: List<Action>) {
   var state = State {}, today = day_at(0), ids = List<Text?>.filled(3, none)
   for at, preset in Preset.all {
-    views.create(edit state, view_ids[at], stamp(view_owners[at]), preset.draft())
+    views.create(edit state, view_ids[at], stamp(view_owners[at]), draft(preset.definition()))
   }
 
   var starts = List.filled(3, Point { revision: state.revision, day: today })
@@ -83,8 +79,12 @@ test "views that are counted together get the counts of their reports" (actions:
       :delete(by, at) => if ids[at].take() is some(id) {
         records.delete(edit state, id, stamp(by.name, "{today}"))
       }
-      :redefine(at, preset) =>
-        views.update(edit state, view_ids[at], stamp(view_owners[at], "{today}"), preset.draft())
+      :redefine(at, preset) => views.update(
+        edit state,
+        view_ids[at],
+        stamp(view_owners[at], "{today}"),
+        draft(preset.definition()),
+      )
       :set_clock(days) => today = day_at(days)
       :mark(at) => starts[at] = Point { revision: state.revision, day: today }
     }
@@ -101,7 +101,7 @@ test "views that are counted together get the counts of their reports" (actions:
 test "news is counted once, however many causes have to be found" {
   (total, today) = (each(search_size - 1, search_size, 2 * search_size + 1), day_at(0))
   var state = State {}
-  views.create(edit state, "v", stamp("ann"), Preset.mine.draft())
+  views.create(edit state, "v", stamp("ann"), draft(Preset.mine.definition()))
   from = Point { revision: state.revision, day: today }
   for n in 0..total {
     records.create(edit state, "r{n}", stamp("ann"), Map())

@@ -1,25 +1,24 @@
 import ./marks
 import ./membership { Reading }
-import ./samples { stamp }
+import ./samples { draft, stamp }
 import ./visits
 
 test "each member can have 200 views" {
   var state = State {}
-  draft = Draft { name: "All", is_shared: false, definition: Definition {} }
-  for i in 0..200 { create(edit state, "v{i}", stamp("ann"), draft) }
-  expect create(edit state, "more", stamp("ann"), draft) fails error.Error { status: 409, .. }
-  create(edit state, "more", stamp("bo"), draft)
+  private = draft(is_shared: false)
+  for i in 0..200 { create(edit state, "v{i}", stamp("ann"), private) }
+  expect create(edit state, "more", stamp("ann"), private) fails error.Error { status: 409, .. }
+  create(edit state, "more", stamp("bo"), private)
 }
 
 test "an edit of just a view's group or sort is saved" {
   var state = State {}
-  draft = Draft { name: "All", is_shared: false, definition: Definition {} }
-  create(edit state, "v", stamp("ann"), draft)
+  create(edit state, "v", stamp("ann"), draft(is_shared: false))
   definition = each(
     Definition { grouping: definitions.Grouping { field: 0 } },
     Definition { sort: [definitions.SortTerm { field: 0 }] },
   )
-  update(edit state, "v", stamp("ann"), Draft { ..draft, definition })
+  update(edit state, "v", stamp("ann"), draft(definition, is_shared: false))
   expect definition_at(state, "v", state.revision).value == definition
 }
 
@@ -39,7 +38,7 @@ fn use_often(edit state: State, id: Str, use: Use, times: Int) {
           sort: [definitions.SortTerm { field: 0, descending: n % 2 == 0 }],
         }
 
-        update(edit state, id, stamp("ann"), Draft { name: "All", is_shared: true, definition })
+        update(edit state, id, stamp("ann"), draft(definition))
       }
     }
   }
@@ -54,11 +53,10 @@ const max_rows_in_a_change = 10_000
 
 test "a view is deleted in changes that each fit, however it has been used" {
   var state = State {}
-  draft = Draft { name: "All", is_shared: true, definition: Definition {} }
-  create(edit state, "v2", stamp("ann"), draft)
+  create(edit state, "v2", stamp("ann"), draft())
   for use in Use.all { use_often(edit state, "v2", use, 2) }
   others = row_count(state)
-  create(edit state, "v", stamp("ann"), draft)
+  create(edit state, "v", stamp("ann"), draft())
   use_often(edit state, "v", each(Use.all), max_rows_in_a_change + 1)
 
   var before = row_count(state)

@@ -1,6 +1,5 @@
-import ./definitions { Definition }
 import ./marks
-import ./samples { stamp }
+import ./samples { draft, stamp }
 
 // Runs of these lengths end on either side of where a visit stops being recent.
 table Run | length: Int {
@@ -26,8 +25,7 @@ fn expected_visits(opened_with: [Int?]) -> List<Int> {
 
 test "just the last 100 visits are kept, and those that were the mark for them" (actions: Actions) {
   var state = State {}, opened_with = List<Int?>(), mark: Int? = none
-  draft = views.Draft { name: "All", is_shared: true, definition: Definition {} }
-  views.create(edit state, "v", stamp("bo"), draft)
+  views.create(edit state, "v", stamp("bo"), draft())
   reading = Reading { view: "v", reader: "ann" }
   for action in actions {
     kept = expected_visits(opened_with)
