@@ -1,6 +1,9 @@
 import tasks
 import server/scenarios { Reply, TestClient, day, kill, move_clock, start, wait }
-import ./scenes { add_record, add_view, edit_record, log_in, mark, set_up_team, visit, with_server }
+import ./scenes {
+  add_record, add_task, add_view, cause, edit_record, log_in, mark, next_report, set_up_team,
+  summary, visit, with_server,
+}
 
 with scenarios
 
@@ -17,16 +20,6 @@ fn entries(reply: Reply) -> List<Text> {
 
 fn inbox_of(client: TestClient) -> List<Text> { entries(client.get("/inbox")) }
 
-// Returns a line such as "since 1: C arrived, B left".
-fn report(client: TestClient, path: Str) -> Text {
-  reply = client.get(path)
-  lines = List.filled_by(reply.int_at("changes.size"), i => {
-    " {reply.text_at("changes.{i}.record.values.Title")} {reply.text_at("changes.{i}.change")}"
-  })
-
-  "since {reply.int_at("since")}:{lines.join(",")}"
-}
-
 const is_mine = `{"field":"Owner","op":"is_me"}`
 const is_open = `{"field":"Status","op":"equal","value":"Open"}`
 const overdue = `{"name":"Overdue","filter":{"field":"Due","op":"less_than","value":"today"}}`
@@ -35,15 +28,15 @@ fn mine(is_shared: Bool, filter: Str) -> Text {
   "\{\"name\":\"Mine\",\"is_shared\":{is_shared},\"filter\":{filter},\"group\":\{\"field\":\"Status\"}}"
 }
 
-fn add_task(client: TestClient, title: Str, owner: Str) -> Text {
-  add_record(client, "\{\"Title\":\"{title}\",\"Owner\":\"{owner}\",\"Status\":\"Open\"}")
-}
-
 test "news is kept until it's marked as read" {
   with_server(() => {
     (ann, bo) = set_up_team()
     view = add_view(bo, mine(true, is_mine))
-    (a, b, c) = (add_task(ann, "A", "ann"), add_task(ann, "B", "ann"), add_task(bo, "C", "bo"))
+    (a, b, c) = (
+      add_task(ann, "A", owner: "ann"),
+      add_task(ann, "B", owner: "ann"),
+      add_task(bo, "C", owner: "bo"),
+    )
 
     // Marking a visit follows the view.
     _ = visit(ann, view)
@@ -68,18 +61,16 @@ test "news is kept until it's marked as read" {
 
     // Nor does opening the view.
     three_changes = "since 1: C arrived, B left, A moved"
-    for _ in 2..=3 {
-      expect report(ann, "{visit(ann, view)}/changes") == three_changes
-    }
+    for _ in 2..=3 { expect summary(next_report(ann, view)) == three_changes }
 
     expect inbox_of(ann) == ["Mine from 1: 2 +1 -1 ~1 = 2, news 2"]
-    expect report(ann, "{view}/visits/3/changes?since=2") == "since 2:"
+    expect summary(ann.get("{view}/visits/3/changes?since=2")) == "since 2:"
 
     // What happened after the marked visit is still unread.
     _ = add_record(bo, `{"Title":"D","Owner":"ann","Status":"Open","Due":"2027-03-01"}`)
     expect mark(ann, view, 3).body == `{"mark":3}`
     expect inbox_of(ann) == ["Mine from 3: 2 +1 -0 ~0 = 3, news 1"]
-    expect report(ann, "{view}/visits/3/changes") == three_changes
+    expect summary(ann.get("{view}/visits/3/changes")) == three_changes
     expect mark(ann, view, 2).body == `{"mark":3}` and mark(ann, view, 9).status() == 404
     expect ann.put("{view}/mark", `{"visit":"x"}`).status() == 400
 
@@ -91,11 +82,11 @@ test "news is kept until it's marked as read" {
     expect kept.at("visits").items().map(each => each.at("number").int())
       == List.filled_by(100, i => 153 - i) + [3]
     expect ann.get("{view}/visits/3/records").int_at("total") == 2
-    expect report(ann, "{view}/visits/153/changes") == "since 3: D arrived"
+    expect summary(ann.get("{view}/visits/153/changes")) == "since 3: D arrived"
     expect mark(ann, view, 53).status() == 410
     expect ann.get("{view}/visits/1/records").status() == 410
     expect mark(ann, view, 153).body == `{"mark":153}`
-    expect report(ann, "{view}/visits/153/changes") == "since 3: D arrived"
+    expect summary(ann.get("{view}/visits/153/changes")) == "since 3: D arrived"
     expect inbox_of(ann) == ["Mine from 153: 3 +0 -0 ~0 = 3, news 0"]
 
     // A view is left out while it's private, and returns with its mark.
@@ -123,8 +114,8 @@ test "news is kept until it's marked as read" {
     for _ in 0..2 { expect ann.delete("{view}/mark").status() == 204 }
     expect inbox_of(ann) == [overdue_entry]
     _ = visit(ann, view)
-    expect report(ann, "{visit(ann, view)}/changes") == "since 154:"
-    expect report(ann, "{view}/visits/153/changes") == "since 3: D arrived"
+    expect summary(next_report(ann, view)) == "since 154:"
+    expect summary(ann.get("{view}/visits/153/changes")) == "since 3: D arrived"
   })
 }
 
@@ -139,9 +130,9 @@ fn follow_new(client: TestClient, definition: Str) -> Text {
 test "a change is news by its cause, and not by who last edited the record" {
   with_server(() => {
     (ann, bo) = set_up_team()
-    ids = ["a", "b", "c"].map(title => add_task(bo, title, "ann"))
+    ids = ["a", "b", "c"].map(title => add_task(bo, title, owner: "ann"))
     view = follow_new(ann, mine(true, is_mine))
-    _ = add_task(ann, "d", "ann")
+    _ = add_task(ann, "d", owner: "ann")
     expect ann.delete("/records/{ids[0]}").status() == 204
     edit_record(ann, ids[1], `{"Status":"Done"}`)
     edit_record(bo, ids[1], `{"Cost":1}`)
@@ -190,7 +181,7 @@ test "an inbox that races with an edit counts each view at the same moment" {
     for _ in 0..2 { _ = follow_new(ann, mine(true, is_mine)) }
     _ = simulate(only: [], () => tasks.map_index(2, i => {
       if i == 0 {
-        _ = add_task(bo, "a", "ann")
+        _ = add_task(bo, "a", owner: "ann")
       } else {
         seen = inbox_of(ann)
         expect seen[0] == seen[1]
@@ -206,7 +197,7 @@ test "an edit that races with opening and marking is in the marked visit or in t
     (ann, bo) = set_up_team()
     view = follow_new(ann, mine(true, is_mine))
     _ = simulate(only: [], () => tasks.map_index(2, i => {
-      _ = if i == 0 { add_task(bo, "a", "ann") } else { visit(ann, view) }
+      _ = if i == 0 { add_task(bo, "a", owner: "ann") } else { visit(ann, view) }
       if i == 1 { expect mark(ann, view, 2).status() == 200 }
     }))
 
@@ -224,12 +215,6 @@ fn view_with(members: [Str]) -> Text {
   "\{\"name\":\"V\",\"is_shared\":true{members.map(member => ",{member}").join("")}}"
 }
 
-// Opens the view, and returns one of the report's causes.
-fn cause(client: TestClient, view: Str, at: Int, names: [Str]) -> Text {
-  reply = client.get("{visit(client, view)}/changes")
-  names.map(name => reply.text_at("changes.{at}.cause.{name}")).join(" ")
-}
-
 const only_open = `"filter":{"field":"Status","op":"equal","value":"Open"}`
 const by_status = `"group":{"field":"Status"}`
 
@@ -237,7 +222,7 @@ test "undoing an edit of my filter doesn't lose a colleague's news" {
   is_between_saves = each(false, true)
   with_server(() => {
     (ann, bo) = set_up_team()
-    a = add_task(bo, "A", "ann")
+    a = add_task(bo, "A", owner: "ann")
     view = follow_new(ann, view_with([only_open]))
     _ = visit(bo, view)
     expect mark(bo, view, 1).status() == 200
@@ -253,7 +238,7 @@ test "undoing an edit of my filter doesn't lose a colleague's news" {
     expect inbox_of(ann) == ["V from 1: 1 +0 -1 ~0 = 0, news 1"]
     expect inbox_of(bo) == ["V from 1: 1 +0 -1 ~0 = 0, news 0"]
     for reader in [ann, bo] {
-      expect cause(reader, view, 0, ["type", "by", "fields.0.from", "fields.0.to"])
+      expect cause(next_report(reader, view), ["type", "by", "fields.0.from", "fields.0.to"])
         == "record_edited bo Open Done"
     }
 
@@ -266,13 +251,13 @@ test "undoing an edit of my grouping doesn't lose a colleague's move" {
   filter = each(`"filter":null`, `"filter":{"not":{"field":"Title","op":"is_empty"}}`)
   with_server(() => {
     (ann, bo) = set_up_team()
-    a = add_task(bo, "A", "ann")
+    a = add_task(bo, "A", owner: "ann")
     view = follow_new(ann, view_with([by_status]))
     edit_record(bo, a, `{"Status":"Done"}`)
     save(ann, view, [])
     save(ann, view, [by_status, filter])
     expect inbox_of(ann) == ["V from 1: 1 +0 -0 ~1 = 1, news 1"]
-    expect cause(ann, view, 0, ["type", "by"]) == "record_edited bo"
+    expect cause(next_report(ann, view), ["type", "by"]) == "record_edited bo"
     expect ann.get("{view}/visits/2/changes").text_at("changes.0.from_group.value") == "Open"
   })
 }
@@ -286,14 +271,14 @@ test "a midnight is still the cause if my filter was off at the time" {
     wait(day * 2)
     expect ann.put(view, overdue).status() == 200
     expect inbox_of(ann) == ["Overdue from 1: 0 +1 -0 ~0 = 1, news 1"]
-    expect cause(ann, view, 0, ["type", "date"]) == "date_changed 2027-03-02"
+    expect cause(next_report(ann, view), ["type", "date"]) == "date_changed 2027-03-02"
   })
 }
 
 test "my edits are the cause if they leave me with another filter" {
   with_server(() => {
     (ann, bo) = set_up_team()
-    a = add_task(bo, "A", "ann")
+    a = add_task(bo, "A", owner: "ann")
     _ = add_record(bo, `{"Title":"B","Status":"Doing"}`)
     view = follow_new(ann, view_with([only_open]))
     edit_record(bo, a, `{"Status":"Done"}`)
@@ -301,7 +286,7 @@ test "my edits are the cause if they leave me with another filter" {
     save(ann, view, [only_open.replace("Open", "Doing")])
     expect inbox_of(ann) == ["V from 1: 1 +1 -1 ~0 = 1, news 0"]
     for at in 0..2 {
-      expect cause(ann, view, at, ["type", "by"]) == "view_edited ann"
+      expect cause(next_report(ann, view), ["type", "by"], at) == "view_edited ann"
     }
   })
 }
@@ -311,7 +296,7 @@ const count_names: List<Text> = ["previous_total", "arrived", "left", "moved", "
 // Reads the inbox, whose one entry is for this view, and then opens the view at once.
 fn expect_inbox_is_report(client: TestClient, view: Str) {
   inbox = client.get("/inbox")
-  changes = client.get("{visit(client, view)}/changes")
+  changes = next_report(client, view)
   expect count_names.map(name => inbox.int_at("views.0.{name}"))
     == count_names.map(name => changes.int_at(name))
 }

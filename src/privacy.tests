@@ -3,7 +3,8 @@
 import server/scenarios { Reply, TestClient, anonymous }
 import server/two_worlds { Worlds }
 import ./scenes {
-  add_record, add_view, edit_record, log_in, mark, my_week, set_up_team, visit, with_server,
+  add_record, add_view, edit_record, log_in, mark, my_week, next_report, set_up_team, visit,
+  with_server,
 }
 
 with scenarios
@@ -66,7 +67,7 @@ test "nobody else can tell what Ann does with a private view, even one that was 
         _ = visit(ann, view)
         _ = accepted(mark(ann, view, 1))
         _ = accepted(ann.put(view, secret_plans))
-        accepted(ann.get("{visit(ann, view)}/changes"))
+        accepted(next_report(ann, view))
       })
     })
   })
@@ -99,11 +100,11 @@ test "nobody else can tell that Ann looked at a shared view, not even its owner"
     outsiders = [bo, log_in("root"), anonymous()]
     work_around(edit worlds, bo, scene => {
       _ = scene.secretly(owner: ann, outsiders: outsiders, () => {
-        accepted(ann.get("{visit(ann, view)}/changes"))
+        accepted(next_report(ann, view))
       })
     })
 
-    expect bo.get("{visit(bo, view)}/changes").int_at("arrived") == 1
+    expect next_report(bo, view).int_at("arrived") == 1
   })
 }
 
@@ -141,7 +142,7 @@ test "when a view is shared again, its readers carry on, and a report may blame 
     scenarios.wait(1h)
     expect ann.put(view, my_week).status() == 200
     expect bo.get(first).body == page
-    report = bo.get("{visit(bo, view)}/changes")
+    report = next_report(bo, view)
     expect report.int_at("left") == 1 and report.text_at("changes.0.cause.type") == "view_edited"
     expect report.is_time_near("changes.0.cause.at", -1h) and not report.contains("Secret")
   })
@@ -157,7 +158,7 @@ test "when a view is shared again, the causes can show which records it matched 
     expect ann.put(view, secret_plans).status() == 200
     scenarios.wait(1h)
     expect ann.put(view, `{"name":"Everything","is_shared":true}`).status() == 200
-    report = bo.get("{visit(bo, view)}/changes")
+    report = next_report(bo, view)
     expect report.is_time_near("changes.0.cause.at", 0s)
     expect report.is_time_near("changes.1.cause.at", -1h)
   })

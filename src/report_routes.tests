@@ -2,7 +2,8 @@ import tasks
 import server/scenarios { Reply, day, wait }
 import ./samples { draft, stamp }
 import ./scenes {
-  add_record, add_view, edit_record, log_in, mark, my_week, set_up_team, visit, with_server,
+  add_task, add_view, cause, edit_record, log_in, mark, my_week, next_report, set_up_team, summary,
+  visit, with_server,
 }
 import ./views
 import ./records
@@ -10,43 +11,26 @@ import ./values
 
 with scenarios
 
-// Returns a line such as "a arrived, b left".
-fn summary(reply: Reply) -> Text {
-  lines = List.filled_by(reply.int_at("changes.size"), i => {
-    "{reply.text_at("changes.{i}.record.values.Title")} {reply.text_at("changes.{i}.change")}"
-  })
-
-  lines.join(", ")
-}
-
-// Adds an open task of Ann's.
-fn add_task(client: scenarios.TestClient, title: Str, due: Str) -> Text {
-  add_record(
-    client,
-    "\{\"Title\":\"{title}\",\"Owner\":\"ann\",\"Status\":\"Open\",\"Due\":\"{due}\"}",
-  )
-}
-
 test "a reader who returns is told what arrived, left and moved" {
   with_server(() => {
     (ann, bo) = set_up_team()
-    ids = ["a", "b", "c", "d"].map(title => add_task(bo, title, "2027-03-03"))
+    ids = ["a", "b", "c", "d"].map(title => add_task(bo, title, owner: "ann", due: "2027-03-03"))
     view = add_view(bo, my_week)
-    expect summary(ann.get("{visit(ann, view)}/changes"))
-      == "a arrived, b arrived, c arrived, d arrived"
+    expect summary(next_report(ann, view)) == "since 0: a arrived, b arrived, c arrived, d arrived"
 
     edit_record(bo, ids[0], `{"Status":"Done"}`)
     edit_record(bo, ids[1], `{"Owner":"bo"}`)
     edit_record(bo, ids[2], `{"Owner":"bo"}`)
     edit_record(bo, ids[2], `{"Owner":"ann","Cost":3}`)
     expect bo.delete("/records/{ids[3]}").status() == 204
-    expect bo.delete("/records/{add_task(bo, "gone", "2027-03-03")}").status() == 204
-    _ = add_task(bo, "e", "2027-03-03")
+    expect bo.delete("/records/{add_task(bo, "gone", owner: "ann", due: "2027-03-03")}").status()
+      == 204
+    _ = add_task(bo, "e", owner: "ann", due: "2027-03-03")
     _ = visit(bo, view)  // This doesn't use up Ann's report.
 
     changes = "{visit(ann, view)}/changes"
     reply = ann.get(changes)
-    expect summary(reply) == "e arrived, b left, d left, a moved"
+    expect summary(reply) == "since 1: e arrived, b left, d left, a moved"
     expect reply.text_at("changes.3.from_group.value") == "Open"
     expect reply.text_at("changes.3.record.group.value") == "Done"
     counts = ["since", "previous_total", "arrived", "left", "moved", "total"].map(
@@ -55,20 +39,23 @@ test "a reader who returns is told what arrived, left and moved" {
     expect counts == [1, 4, 1, 2, 1, 3]
 
     page = ann.get("{changes}?from=1&limit=2")
-    expect summary(page) == "b left, d left" and page.int_at("next") == 3
+    expect summary(page) == "since 1: b left, d left" and page.int_at("next") == 3
   })
 }
 
 test "a new week alone changes what's due this week" {
   with_server(() => {
     (ann, _) = set_up_team()
-    _ = (add_task(ann, "a", "2027-03-07"), add_task(ann, "b", "2027-03-08"))
+    _ = (
+      add_task(ann, "a", owner: "ann", due: "2027-03-07"),
+      add_task(ann, "b", owner: "ann", due: "2027-03-08"),
+    )
     view = add_view(ann, my_week)
     _ = visit(ann, view)
     wait(day * 6 + 14h)  // It's Sunday, after 23:00.
-    expect summary(ann.get("{visit(ann, view)}/changes")) == ""
+    expect summary(next_report(ann, view)) == "since 1:"
     wait(1h)
-    expect summary(ann.get("{visit(ann, view)}/changes")) == "b arrived, a left"
+    expect summary(next_report(ann, view)) == "since 2: b arrived, a left"
   })
 }
 
@@ -76,7 +63,7 @@ test "a report is the same after later edits, a rename, a new week and a crash" 
   with_server(() => {
     (ann, bo) = set_up_team()
     root = log_in("root")
-    ids = ["a", "b"].map(title => add_task(bo, title, "2027-03-03"))
+    ids = ["a", "b"].map(title => add_task(bo, title, owner: "ann", due: "2027-03-03"))
     view = add_view(ann, my_week)
     _ = visit(ann, view)
 
@@ -87,7 +74,7 @@ test "a report is the same after later edits, a rename, a new week and a crash" 
     edit_record(bo, ids[1], `{"Owner":"bo"}`)
     changes = "{visit(ann, view)}/changes"
     report = ann.get(changes)
-    expect summary(report) == "b left, a moved"
+    expect summary(report) == "since 1: b left, a moved"
     expect report.json_at("changes.1.cause.fields")
       == `[{"field":"Status","from":"Open","to":"Stuck"},{"field":"Size","from":null,"to":2}]`
 
@@ -107,14 +94,14 @@ test "a report is the same after later edits, a rename, a new week and a crash" 
 test "a rename is no news" {
   with_server(() => {
     (ann, _) = set_up_team()
-    _ = add_task(ann, "a", "2027-03-03")
+    _ = add_task(ann, "a", owner: "ann", due: "2027-03-03")
     view = add_view(ann, my_week)
     _ = visit(ann, view)
     for (path, name) in [("1", "Phase"), ("1/choices/0", "New"), ("2", "Lead"), ("3", "Owner")] {
       expect log_in("root").patch("/fields/{path}", "\{\"name\":\"{name}\"}").status() == 200
     }
 
-    expect summary(ann.get("{visit(ann, view)}/changes")) == ""
+    expect summary(next_report(ann, view)) == "since 1:"
   })
 }
 
@@ -123,14 +110,14 @@ test "a reader who missed a report asks for everything since an earlier visit" {
     (ann, _) = set_up_team()
     view = add_view(ann, my_week)
     for title in ["a", "b", "c"] {
-      _ = add_task(ann, title, "2027-03-03")
+      _ = add_task(ann, title, owner: "ann", due: "2027-03-03")
       _ = visit(ann, view)
     }
 
     changes = "{view}/visits/3/changes"
-    expect summary(ann.get(changes)) == "c arrived"
-    expect summary(ann.get("{changes}?since=1")) == "b arrived, c arrived"
-    expect summary(ann.get("{changes}?since=0")) == "a arrived, b arrived, c arrived"
+    expect summary(ann.get(changes)) == "since 2: c arrived"
+    expect summary(ann.get("{changes}?since=1")) == "since 1: b arrived, c arrived"
+    expect summary(ann.get("{changes}?since=0")) == "since 0: a arrived, b arrived, c arrived"
     for since in [-1, 3] { expect ann.get("{changes}?since={since}").status() == 400 }
   })
 }
@@ -140,15 +127,15 @@ test "a report starts from the mark that its visit was opened with, whatever bec
     (ann, _) = set_up_team()
     view = add_view(ann, my_week)
     for title in ["a", "b", "c"] {
-      _ = add_task(ann, title, "2027-03-03")
+      _ = add_task(ann, title, owner: "ann", due: "2027-03-03")
       _ = visit(ann, view)
       expect mark(ann, view, 1).status() == 200
     }
 
     changes = "{view}/visits/3/changes"
-    expect summary(ann.get(changes)) == "b arrived, c arrived"
-    expect summary(ann.get("{changes}?since=2")) == "c arrived"
-    expect summary(ann.get("{changes}?since=0")) == "a arrived, b arrived, c arrived"
+    expect summary(ann.get(changes)) == "since 1: b arrived, c arrived"
+    expect summary(ann.get("{changes}?since=2")) == "since 2: c arrived"
+    expect summary(ann.get("{changes}?since=0")) == "since 0: a arrived, b arrived, c arrived"
 
     paths = ["1/changes", "2/changes", "3/changes", "1/records", "3/records"]
     before = paths.map(path => ann.get("{view}/visits/{path}").body)
@@ -156,25 +143,21 @@ test "a report starts from the mark that its visit was opened with, whatever bec
     expect paths.map(path => ann.get("{view}/visits/{path}").body) == before
     expect ann.delete("{view}/mark").status() == 204
     expect paths.map(path => ann.get("{view}/visits/{path}").body) == before
-    expect ann.get("{visit(ann, view)}/changes").int_at("since") == 3
+    expect next_report(ann, view).int_at("since") == 3
   })
 }
 
 // Returns to the view, where one thing has to have changed.
 fn only_change(client: scenarios.TestClient, view: Str) -> Reply {
-  reply = client.get("{visit(client, view)}/changes")
+  reply = next_report(client, view)
   expect reply.int_at("changes.size") == 1
   reply
-}
-
-fn cause(reply: Reply, names: [Str]) -> Text {
-  names.map(name => reply.text_at("changes.0.cause.{name}")).join(" ")
 }
 
 test "each kind of cause is named" {
   with_server(() => {
     (ann, bo) = set_up_team()
-    id = add_task(bo, "a", "2027-03-03")
+    id = add_task(bo, "a", owner: "ann", due: "2027-03-03")
     view = add_view(bo, my_week)
     expect cause(only_change(ann, view), ["type"]) == "first_visit"
 
@@ -185,7 +168,7 @@ test "each kind of cause is named" {
     expect edited.json_at("changes.0.cause.fields")
       == `[{"field":"Owner","from":"ann","to":null},{"field":"Cost","from":null,"to":2}]`
 
-    other = add_task(ann, "b", "2027-03-04")
+    other = add_task(ann, "b", owner: "ann", due: "2027-03-04")
     expect cause(only_change(ann, view), ["type", "by"]) == "record_created ann"
     wait(day * 10)
     expect cause(only_change(ann, view), ["type", "date"]) == "date_changed 2027-03-08"
@@ -202,7 +185,7 @@ test "the cause is the last thing that made the difference, and not just the las
   with_server(() => {
     (ann, bo) = set_up_team()
     view = add_view(ann, my_week)
-    id = add_task(bo, "a", "2027-04-01")
+    id = add_task(bo, "a", owner: "ann", due: "2027-04-01")
     _ = visit(ann, view)
     for edits in [
       `{"Due":"2027-03-02"}`,
@@ -232,12 +215,12 @@ test "the cause is the last thing that made the difference, and not just the las
 test "a record moves to overdue on the day after it's due" {
   with_server(() => {
     (ann, _) = set_up_team()
-    _ = add_task(ann, "a", "2027-03-09")
+    _ = add_task(ann, "a", owner: "ann", due: "2027-03-09")
     view = add_view(ann, `{"name":"Soon","group":{"field":"Due","by":"urgency"}}`)
     _ = visit(ann, view)
     wait(day * 12)
     reply = only_change(ann, view)
-    expect summary(reply) == "a moved" and cause(reply, ["date"]) == "2027-03-10"
+    expect summary(reply) == "since 1: a moved" and cause(reply, ["date"]) == "2027-03-10"
     expect reply.text_at("changes.0.from_group.value") == "later"
     expect reply.text_at("changes.0.record.group.value") == "overdue"
   })

@@ -46,6 +46,12 @@ pub fn add_record(client: TestClient, values: Str) -> Text {
   client.post("/records", "\{\"values\":{values}}").text_at("id")
 }
 
+// Adds a record that's Open, and returns its id.
+pub fn add_task(client: TestClient, title: Str, owner: Str? = none, due: Str? = none) -> Text {
+  values = json.object().put("Title", title).put("Status", "Open")
+  add_record(client, values.put("Owner", owner).put("Due", due).finish())
+}
+
 pub fn edit_record(client: TestClient, id: Str, values: Str) {
   expect client.patch("/records/{id}", "\{\"values\":{values}}").status() == 200
 }
@@ -65,6 +71,11 @@ pub fn visit(client: TestClient, view: Str) -> Text {
   "{view}/visits/{client.post("{view}/visits", "").int_at("number")}"
 }
 
+// Opens the view, and returns the visit's report.
+pub fn next_report(client: TestClient, view: Str) -> scenarios.Reply {
+  client.get("{visit(client, view)}/changes")
+}
+
 pub fn mark(client: TestClient, view: Str, number: Int) -> scenarios.Reply {
   client.put("{view}/mark", "\{\"visit\":{number}}")
 }
@@ -74,4 +85,18 @@ pub fn titles(page: scenarios.Reply) -> Text {
   List
     .filled_by(page.int_at("records.size"), i => page.text_at("records.{i}.values.Title"))
     .join(" ")
+}
+
+// Returns a line such as "since 1: C arrived, B left".
+pub fn summary(report: scenarios.Reply) -> Text {
+  lines = List.filled_by(report.int_at("changes.size"), i => {
+    " {report.text_at("changes.{i}.record.values.Title")} {report.text_at("changes.{i}.change")}"
+  })
+
+  "since {report.int_at("since")}:{lines.join(",")}"
+}
+
+// Returns these parts of one change's cause, as in "record_edited bo".
+pub fn cause(report: scenarios.Reply, names: [Str], at: Int = 0) -> Text {
+  names.map(name => report.text_at("changes.{at}.cause.{name}")).join(" ")
 }

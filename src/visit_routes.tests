@@ -2,8 +2,8 @@ import tasks
 import server/scenarios { day, kill, start, wait }
 import ./main
 import ./scenes {
-  add_record, add_view, edit_record, log_in, my_week, order_choices, set_up_team, titles, visit,
-  with_server,
+  add_record, add_view, edit_record, log_in, my_week, next_report, order_choices, set_up_team,
+  titles, visit, with_server,
 }
 
 with scenarios
@@ -219,7 +219,7 @@ test "whatever fails, retrying an edit and a visit reports the edit once" {
     expect visit(opening, view) == "{view}/visits/2"
     report = ann.get("{view}/visits/2/changes")
     expect report.int_at("arrived") == 1 and report.text_at("changes.0.record.id") == id
-    expect ann.get("{visit(ann, view)}/changes").int_at("changes.size") == 0
+    expect next_report(ann, view).int_at("changes.size") == 0
   })
 }
 
