@@ -1,43 +1,14 @@
+// Compares causes with those of a model that stops at every edit and every midnight. Unlike
+// main.tests, it has weeks and months of any offset, and a clock that can go either way.
 import ./definitions { Definition, Grouping }
 import ./fields { FieldId }
 import ./filters { Comparison, Filter, Period, Unit }
+import ./history { Stamp }
 import ./membership { Reading }
 import ./samples { date, day_at, draft, stamp, text }
 import ./values { Value }
 import ./views
 import ./records
-
-test "a change still has a cause if the clock was set back, or far ahead" {
-  var state = State {}
-  due_today = Definition {
-    filter: :field(0, :compare_to_period(:equal, Period { unit: :day, ahead: 0 })),
-  }
-
-  views.create(edit state, "v", stamp("ann"), draft(due_today, is_shared: false))
-  records.create(
-    edit state,
-    "r",
-    stamp("ann"),
-    Map.of_pairs([(FieldId(0), some(Value.date(date("2027-03-01"))))]),
-  )
-  from = Point { revision: state.revision, day: date("2027-03-01") }
-  records.update(
-    edit state,
-    "r",
-    stamp("bo", "2037-01-01"),
-    Map.of_pairs([(FieldId(1), some(text("a")))]),
-  )
-  to = Point { revision: state.revision, day: date("2027-02-20") }
-
-  reading = Reading { view: "v", reader: "ann" }
-  [change] = reports.compare(reading.rows_at(state, from), reading.rows_at(state, to))
-    else panic("one change")
-  step = causes_of(state, Span { reading, from, to }, [change])[0] else panic("it has a cause")
-  expect change.kind is :left and step.event is :new_day and step.after.day == date("2027-02-28")
-}
-
-// The rest compares causes with those of a model that stops at every edit and every midnight.
-// Unlike main.tests, it has weeks and months of any offset, and a clock that can go either way.
 
 const due = FieldId(0)
 const note = FieldId(1)
@@ -126,14 +97,56 @@ fn expected_cause(first: World, edits: [Edit], today: Int, slot: Slot, is_move: 
   worlds[last_unlike + 1].event
 }
 
-fn set_due(edit state: State, by: Member, slot: Slot, day: Day?, today: Int) {
+// A list and a view that actions are played on. Ann last visited at `from`.
+data Run { state: State, terms: [Term; 2], from: Point, today: Int = 0, edits: List<Edit> = [] }
+
+fn Run.new(terms: [Term; 2], design: Design, dues: [Day; 2]) -> Run {
+  var state = State {}
+  views.create(edit state, "v", stamp("ann"), draft(design.definition(terms)))
+  for slot, day in dues { set_due(edit state, stamp("bo"), slot, day) }
+  from = Point { revision: state.revision, day: day_at(0) }
+  Run { state, terms, from }
+}
+
+fn set_due(edit state: State, made: Stamp, slot: Slot, day: Day?) {
   patch: records.Patch = Map.of_pairs([(due, day.map(days => Value.date(day_at(days))))])
-  made = stamp(by.name, "{day_at(today)}")
   if state.record_ids.has("{slot}") {
     records.update(edit state, "{slot}", made, patch)
   } else {
     records.create(edit state, "{slot}", made, patch)
   }
+}
+
+fn Run.play(edit self, action: Action) {
+  (revision, today) = (@state.revision + 1, "{day_at(@today)}")
+  saved: Saved = match action {
+    :set_due(by, slot, day) => {
+      set_due(edit @state, stamp(by.name, today), slot, day)
+      :record(slot, records.current(@state, "{slot}").value)
+    }
+    :redefine(design) => {
+      definition = design.definition(@terms)
+      views.update(edit @state, "v", stamp("ann", today), draft(definition))
+      :view(definition)
+    }
+    :set_clock(day) => {
+      @today = day
+      return
+    }
+  }
+
+  // An edit that changes nothing isn't saved.
+  if @state.revision == revision { @edits.push(Edit { saved, day: @today, revision }) }
+}
+
+// Returns what Ann would be told if she came back now.
+fn Run.report(self) -> List<(Change, Step)> {
+  reading = Reading { view: "v", reader: "ann" }
+  to = Point { revision: @state.revision, day: day_at(@today) }
+  changes = reports.compare(reading.rows_at(@state, @from), reading.rows_at(@state, to))
+  found = causes_of(@state, Span { reading, from: @from, to }, changes)
+  expect found.size == changes.size
+  List.filled_by(changes.size, at => (changes[at], found[at] else panic("a change has a cause")))
 }
 
 test "each cause is the last edit or midnight that made the difference" (
@@ -142,77 +155,37 @@ test "each cause is the last edit or midnight that made the difference" (
   dues: [Day; 2],
   actions: Actions,
 ) {
-  var state = State {}, today = 0, edits = List<Edit>()
-  views.create(edit state, "v", stamp("ann"), draft(design.definition(terms)))
-  for slot, day in dues { set_due(edit state, :bo, slot, day, today) }
-  from = Point { revision: state.revision, day: day_at(today) }
-  reading = Reading { view: "v", reader: "ann" }
-
+  var run = Run(terms, design, dues)
   for action in actions {
-    revision = state.revision + 1
-    match action {
-      :set_due(by, slot, day) => {
-        set_due(edit state, by, slot, day, today)
-        saved: Saved = :record(slot, records.current(state, "{slot}").value)
-        if state.revision == revision { edits.push(Edit { saved, day: today, revision }) }
-      }
-      :redefine(next) => {
-        definition = next.definition(terms)
-        views.update(edit state, "v", stamp("ann", "{day_at(today)}"), draft(definition))
-        saved: Saved = :view(definition)
-        if state.revision == revision { edits.push(Edit { saved, day: today, revision }) }
-      }
-      :set_clock(day) => today = day
-    }
-
-    to = Point { revision: state.revision, day: day_at(today) }
-    changes = reports.compare(reading.rows_at(state, from), reading.rows_at(state, to))
-    expected = changes.map(change => {
+    run.play(action)
+    for (change, step) in run.report() {
       first = World {
-        values: records.values_at(state, change.row.id, from.revision)?.value,
+        values: records.values_at(run.state, change.row.id, run.from.revision)?.value,
         definition: design.definition(terms),
         day: 0,
       }
 
       slot = change.row.id.to_int() else panic("an id is its slot")
-      expected_cause(first, edits, today, slot, change.kind is :moved(_))
-    })
-
-    expect causes_of(state, Span { reading, from, to }, changes).map(event_of) == expected
+      expect event_of(step)
+        == expected_cause(first, run.edits, run.today, slot, change.kind is :moved(_))
+    }
   }
 }
 
-fn event_of(cause: Step?) -> Text {
-  step = cause else return "no cause"
+fn event_of(step: Step) -> Text {
   if step.event is :new_day { "{step.after.day}" } else { "edit {step.after.revision}" }
 }
 
 // Returns the changes and their causes. The view is saved as it first was just before the end.
-fn report_after(first: Definition, terms: [Term; 2], actions: [Action]) -> List<(Change, Text)> {
-  var state = State {}, today = 0
-  views.create(edit state, "v", stamp("ann"), draft(first))
-  for slot in 0..2 { set_due(edit state, :bo, slot, slot * 9, today) }
-  from = Point { revision: state.revision, day: day_at(today) }
-  for action in actions {
-    made = stamp("ann", "{day_at(today)}")
-    match action {
-      :set_due(by, slot, day) => set_due(edit state, by, slot, day, today)
-      :redefine(next) => views.update(edit state, "v", made, draft(next.definition(terms)))
-      :set_clock(day) => today = day
-    }
-  }
-
-  views.update(edit state, "v", stamp("ann", "{day_at(today)}"), draft(first))
-  to = Point { revision: state.revision, day: day_at(today) }
-  reading = Reading { view: "v", reader: "ann" }
-  changes = reports.compare(reading.rows_at(state, from), reading.rows_at(state, to))
-  causes = causes_of(state, Span { reading, from, to }, changes)
-  List.filled_by(changes.size, at => (changes[at], described(causes[at])))
+fn report_after(terms: [Term; 2], design: Design, actions: [Action]) -> List<(Change, Text)> {
+  var run = Run(terms, design, [0, 9])
+  for action in actions { run.play(action) }
+  run.play(:redefine(design))
+  run.report().map(((change, step)) => (change, described(step)))
 }
 
 // This leaves out the revision, which other saves would change.
-fn described(cause: Step?) -> Text {
-  step = cause else panic("a change has a cause")
+fn described(step: Step) -> Text {
   match step.event {
     :record_edit(made) => "{made.by.name} edited it on {made.day}"
     :view_edit(_) => "the view was edited"
@@ -225,7 +198,35 @@ test "if my view is the same at both visits, its edits between them change nothi
   design: Design,
   actions: Actions,
 ) {
-  first = design.definition(terms)
-  expect report_after(first, terms, actions)
-    == report_after(first, terms, actions.filter(action => action is not :redefine(_)))
+  expect report_after(terms, design, actions)
+    == report_after(terms, design, actions.filter(action => action is not :redefine(_)))
+}
+
+test "a change still has a cause if the clock was set back, or far ahead" {
+  var state = State {}
+  due_today = Definition {
+    filter: :field(0, :compare_to_period(:equal, Period { unit: :day, ahead: 0 })),
+  }
+
+  views.create(edit state, "v", stamp("ann"), draft(due_today, is_shared: false))
+  records.create(
+    edit state,
+    "r",
+    stamp("ann"),
+    Map.of_pairs([(FieldId(0), some(Value.date(date("2027-03-01"))))]),
+  )
+  from = Point { revision: state.revision, day: date("2027-03-01") }
+  records.update(
+    edit state,
+    "r",
+    stamp("bo", "2037-01-01"),
+    Map.of_pairs([(FieldId(1), some(text("a")))]),
+  )
+  to = Point { revision: state.revision, day: date("2027-02-20") }
+
+  reading = Reading { view: "v", reader: "ann" }
+  [change] = reports.compare(reading.rows_at(state, from), reading.rows_at(state, to))
+    else panic("one change")
+  step = causes_of(state, Span { reading, from, to }, [change])[0] else panic("it has a cause")
+  expect change.kind is :left and step.event is :new_day and step.after.day == date("2027-02-28")
 }
