@@ -7,9 +7,10 @@ import time { Date }
 import ./days { Days, is_between }
 import ./definitions { Definition, Group }
 import ./filters { Context }
-import ./history { Version }
+import ./history
 import ./invariants { is_valid }
 import ./membership { Lens, Point, Span, group_then, is_lens, row_then, values_then }
+import ./records { FoundRecord }
 import ./reports { Change }
 import ./state { State }
 import ./timeline { Step, Subject, are_last_steps, is_real, is_start, nothing_happens }
@@ -152,13 +153,11 @@ data Search {
   point: Point,       // Nothing after this has made a difference.
 
   // The record's version at `point`, and the days on which it would have the same standing.
-  version: (Int, Version<Frozen<Values>?>)?,
+  version: FoundRecord?,
   steady: Days,
 
   cause: Step? = none,
 }
-
-fn values_of(found: (Int, Version<Frozen<Values>?>)?) -> Frozen<Values>? { (try found).1.value }
 
 fn new_search(state: State, span: Span, change: Change, lens: Lens) -> Search {
   claim if span.from.revision <= span.to.revision
@@ -169,7 +168,7 @@ fn new_search(state: State, span: Span, change: Change, lens: Lens) -> Search {
   proof settled_at_the_end(state, span, change)
   point = span.to
   version = history.version_at(state.record_versions, change.row.id, point.revision)
-  values = values_of(version)
+  values = version?.value
   Search {
     outcome: standing_of(change, lens, values, point.day),
     point,
@@ -192,7 +191,7 @@ fn Search.cross(edit self, state: State, span: Span, change: Change, lens: Lens,
     @version = history.version_at(state.record_versions, change.row.id, step.before.revision)
   }
 
-  values = values_of(@version)
+  values = @version?.value
   prove if is_valid(state) {
     history.is_version_at(state.record_versions, change.row.id, step.before.revision, @version)
   }

@@ -41,50 +41,36 @@ pub proof fn quiet_keeps_latest<T: Copy + Owned>(
   if from < to { quiet_keeps_latest(history, id, from, to - 1) }
 }
 
-// `found` is the version that was current at `revision`, with the revision that made it.
+// A version that's been looked up. `made` is the revision that made it.
+pub data Found<T> { made: Int, stamp: Stamp, value: T }
+
+pub spec fn Found.version(self) -> Version<T> { Version { stamp: @stamp, value: @value } }
+
+// `found` is the version that was current at `revision`, or none if there wasn't one yet.
 pub spec fn is_version_at<T: Copy + Owned>(
   history: History<T>,
   id: Text,
   revision: Int,
-  found: (Int, Version<T>)?,
+  found: Found<T>?,
 ) -> Bool {
   match found {
-    some((made, version)) => made <= revision
-      and identical(history.row((id, made)), some(version))
-      and is_quiet(history, id, made, revision)
-      and identical(latest(history, id, revision), some(version))
+    some(current) => current.made <= revision
+      and identical(history.row((id, current.made)), some(current.version()))
+      and is_quiet(history, id, current.made, revision)
+      and identical(latest(history, id, revision), some(current.version()))
     none => not exists_at(history, id, revision) and latest(history, id, revision) is none
   }
 }
 
-// Returns the version that was current at `revision`, and the revision that made it, or none if
-// there wasn't one yet.
-pub fn version_at<T: Copy + Owned>(
-  history: History<T>,
-  id: Str,
-  revision: Int,
-) -> (Int, Version<T>)? {
-  claim if result is none {
-    every at: Int {
-      if at <= revision { history.row((id, at)) is none }
-    }
-  }
-
-  claim if result is some((made, version)) {
-    made <= revision and identical(history.row((id, made)), some(version)) and every at: Int {
-      if made < at <= revision { history.row((id, at)) is none }
-    }
-  }
-
-  claim match result {
-    some((_, version)) => identical(latest(history, id, revision), some(version))
-    none => latest(history, id, revision) is none
-  }
+pub fn version_at<T: Copy + Owned>(history: History<T>, id: Str, revision: Int) -> Found<T>? {
+  claim is_version_at(history, id, revision, result)
 
   for row in history.all().under(id).through((id, revision)).reversed() {
-    prove row.key().1 <= revision
-    proof quiet_keeps_latest(history, id, row.key().1, revision)
-    return (row.key().1, row.value())
+    made = row.key().1
+    prove made <= revision
+    proof quiet_keeps_latest(history, id, made, revision)
+    Version { stamp, value } = row.value()
+    return Found { made, stamp, value }
   }
 
   proof quiet_keeps_latest(history, id, Int.min_value(), revision)

@@ -1,7 +1,7 @@
 // Adding, editing and deleting records.
 import error
 import ./fields { FieldId }
-import ./history { Stamp, Version }
+import ./history { Found, Stamp, Version }
 import ./state { State }
 import ./values { Value, Values, max_text_bytes }
 
@@ -11,9 +11,12 @@ pub const max_records = 100_000
 // The fields to set. None empties a field.
 pub type Patch = Map<FieldId, Value?>
 
+// Its value is none if it's the record's deletion.
+pub type FoundRecord = Found<Frozen<Values>?>
+
 // Returns none if the record hadn't been created by `revision`, or had been deleted.
 pub fn values_at(state: State, id: Str, revision: Int) -> Frozen<Values>? {
-  (try history.version_at(state.record_versions, id, revision)).1.value
+  history.version_at(state.record_versions, id, revision)?.value
 }
 
 pub fn current(state: State, id: Str) -> Frozen<Values> {

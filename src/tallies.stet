@@ -10,7 +10,7 @@ import ./definitions { Row }
 import ./history
 import ./invariants { is_valid }
 import ./membership { Lens, Point, Reading, Span, is_lens, row_then, values_then }
-import ./records
+import ./records { FoundRecord }
 import ./reports { Change }
 import ./state { State }
 import ./timeline { Step }
@@ -43,32 +43,30 @@ fn comparer_for(state: State, span: Span) -> Comparer {
   }
 }
 
-// A record's last version, and the revision and the member that made it.
-data Latest { id: Text, made: Int, by: Text, values: Frozen<Values>? }
-
-fn Latest.values_at(self, state: State, revision: Int) -> Frozen<Values>? {
-  claim if is_latest(state, self) {
-    match history.latest(state.record_versions, @id, revision) {
+// Most records haven't been edited since `revision`, so their last version saves a lookup.
+fn values_at(state: State, id: Str, last: FoundRecord, revision: Int) -> Frozen<Values>? {
+  claim if is_last(state, id, last) {
+    match history.latest(state.record_versions, id, revision) {
       some(version) => identical(result, version.value)
       none => result is none
     }
   }
 
-  proof if is_latest(state, self) and @made <= revision {
-    history.quiet_keeps_latest(state.record_versions, @id, @made, revision)
+  proof if is_last(state, id, last) and last.made <= revision {
+    history.quiet_keeps_latest(state.record_versions, id, last.made, revision)
   }
 
-  if @made <= revision { @values } else { records.values_at(state, @id, revision) }
+  if last.made <= revision { last.value } else { records.values_at(state, id, revision) }
 }
 
 // A new week can change every record, and the search for a cause is slow. It's only needed where
 // the reader has made an edit.
-fn Comparer.has_own_edit(self, state: State, record: Latest) -> Bool {
+fn Comparer.has_own_edit(self, state: State, id: Str, last: FoundRecord) -> Bool {
   Span { reading, from, .. } = @span
   if @has_own_view_edit { return true }
-  if record.made <= from.revision { return false }
-  record.by == reading.reader
-    or history.has_edit_by(state.record_versions, record.id, reading.reader, from.revision)
+  if last.made <= from.revision { return false }
+  last.stamp.by.id == reading.reader
+    or history.has_edit_by(state.record_versions, id, reading.reader, from.revision)
 }
 
 // Returns whether each change is news.
@@ -107,24 +105,24 @@ fn Tally.explained(self, state: State, span: Span) -> Counts {
   Counts { ..@counts, news: @counts.news + news }
 }
 
-fn Tally.add(edit self, state: State, comparer: Comparer, record: Latest) {
+fn Tally.add(edit self, state: State, comparer: Comparer, id: Str, last: FoundRecord) {
   proved require if is_valid(state) {
     is_comparer(state, comparer)
-      and is_latest(state, record)
+      and is_last(state, id, last)
       and causes.are_changes(state, comparer.span, @unexplained)
   }
 
   claim if is_valid(state) {
-    has_added(state, comparer.span, record.id, old @counts, @counts)
+    has_added(state, comparer.span, id, old @counts, @counts)
       and causes.are_changes(state, comparer.span, @unexplained)
   }
 
   Span { from, to, .. } = comparer.span
-  before = comparer.before.row_of(record.id, record.values_at(state, from.revision), from.day)
-  after = comparer.after.row_of(record.id, record.values_at(state, to.revision), to.day)
+  before = comparer.before.row_of(id, values_at(state, id, last, from.revision), from.day)
+  after = comparer.after.row_of(id, values_at(state, id, last, to.revision), to.day)
   prove if is_valid(state) {
-    identical(before, row_then(state, comparer.span.reading, from, record.id))
-      and identical(after, row_then(state, comparer.span.reading, to, record.id))
+    identical(before, row_then(state, comparer.span.reading, from, id))
+      and identical(after, row_then(state, comparer.span.reading, to, id))
   }
 
   if before is not none { @counts.previous_total += 1 }
@@ -137,17 +135,23 @@ fn Tally.add(edit self, state: State, comparer: Comparer, record: Latest) {
     :moved(_) => @counts.moved += 1
   }
 
-  if comparer.has_own_edit(state, record) { @unexplained.push(change) } else { @counts.news += 1 }
+  if comparer.has_own_edit(state, id, last) { @unexplained.push(change) } else { @counts.news += 1 }
   if @unexplained.size == search_size {
     @counts = @explained(state, comparer.span)
     @unexplained.clear()
   }
 }
 
-fn add_to_each(edit tallies: List<Tally>, state: State, comparers: [Comparer], record: Latest) {
+fn add_to_each(
+  edit tallies: List<Tally>,
+  state: State,
+  comparers: [Comparer],
+  id: Str,
+  last: FoundRecord,
+) {
   require tallies.size == comparers.size
   proved require if is_valid(state) {
-    is_latest(state, record) and every i, comparer in comparers {
+    is_last(state, id, last) and every i, comparer in comparers {
       is_comparer(state, comparer)
         and causes.are_changes(state, comparer.span, tallies[i].unexplained)
     }
@@ -156,12 +160,12 @@ fn add_to_each(edit tallies: List<Tally>, state: State, comparers: [Comparer], r
   claim tallies.size == comparers.size
   claim if is_valid(state) {
     every i, comparer in comparers {
-      has_added(state, comparer.span, record.id, (old tallies)[i].counts, tallies[i].counts)
+      has_added(state, comparer.span, id, (old tallies)[i].counts, tallies[i].counts)
         and causes.are_changes(state, comparer.span, tallies[i].unexplained)
     }
   }
 
-  for at, comparer in comparers { tallies[at].add(state, comparer, record) }
+  for at, comparer in comparers { tallies[at].add(state, comparer, id, last) }
 }
 
 // Returns the counts for each span.
@@ -194,24 +198,19 @@ pub fn count(state: State, spans: [Span]) -> List<Counts> {
     }
 
     id = entry.key()
-    (made, version) = history.version_at(state.record_versions, id, state.revision)
+    last = history.version_at(state.record_versions, id, state.revision)
       else panic("a record is saved with its first version")
-    record = Latest { id, made, by: version.stamp.by.id, values: version.value }
     spec earlier = tallies
-    add_to_each(edit tallies, state, comparers, record)
+    add_to_each(edit tallies, state, comparers, id, last)
     prove if is_valid(state) {
-      every i, span in spans {
-        is_tally_of(state, span, seen + [record.id], tallies[i].counts)
-      }
+      every i, span in spans { is_tally_of(state, span, seen + [id], tallies[i].counts) }
     } by {
-      prove every i, span in spans {
-        is_tally_of(state, span, seen + [record.id], tallies[i].counts)
-      } by {
-        one_more(state, span, seen, record.id, earlier[i].counts, tallies[i].counts)
+      prove every i, span in spans { is_tally_of(state, span, seen + [id], tallies[i].counts) } by {
+        one_more(state, span, seen, id, earlier[i].counts, tallies[i].counts)
       }
     }
 
-    spec seen = seen + [record.id]
+    spec seen = seen + [id]
   }
 
   counts = List.filled_by(spans.size, at => tallies[at].explained(state, spans[at]))

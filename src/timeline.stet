@@ -2,10 +2,10 @@
 // affect a record's place in a view. There can be any number of them, so they're found one at a
 // time, going back from the later visit.
 import time { Date }
-import ./history { Stamp, Version }
+import ./history { Stamp }
 import ./membership { Point }
+import ./records { FoundRecord }
 import ./state { State }
-import ./values { Values }
 
 pub type Event = record_edit(Stamp) | view_edit(Stamp) | new_day
 
@@ -98,17 +98,17 @@ fn edit_step(event: Event, revision: Int, day: Date) -> Step {
 }
 
 // Returns the edit that made this version of a record, if that was after `from`.
-pub fn record_edit(found: (Int, Version<Frozen<Values>?>)?, from: Point) -> Step? {
-  some((at, version)) = found else return none
-  if at <= from.revision { return none }
-  edit_step(:record_edit(version.stamp), at, version.stamp.day)
+pub fn record_edit(found: FoundRecord?, from: Point) -> Step? {
+  version = try found
+  if version.made <= from.revision { return none }
+  edit_step(:record_edit(version.stamp), version.made, version.stamp.day)
 }
 
 // Returns the view's last edit after `from`, up to and including revision `to`.
 pub fn last_view_edit(state: State, view: Str, from: Point, to: Int) -> Step? {
-  (at, version) = try history.version_at(state.definitions, view, to)
-  if at <= from.revision { return none }
-  edit_step(:view_edit(version.stamp), at, version.stamp.day)
+  version = try history.version_at(state.definitions, view, to)
+  if version.made <= from.revision { return none }
+  edit_step(:view_edit(version.stamp), version.made, version.stamp.day)
 }
 
 // Returns the last midnight on the way from `start` to another day.

@@ -33,8 +33,7 @@ fn check_owner(state: State, member: Str, id: Str) {
 
 // The view has to have existed at `revision`.
 pub fn definition_at(state: State, id: Str, revision: Int) -> Frozen<Definition> {
-  (history.version_at(state.definitions, id, revision)
-    else panic("a view has a definition")).1.value
+  history.version_at(state.definitions, id, revision)?.value else panic("a view has a definition")
 }
 
 fn save_definition(edit state: State, id: Str, stamp: Stamp, definition: Definition) {

@@ -7,10 +7,10 @@ spec fn is_comparer(state: State, comparer: Comparer) -> Bool {
     and is_lens(state, reading, to.revision, comparer.after)
 }
 
-spec fn is_latest(state: State, record: Latest) -> Bool {
-  state.record_versions.row((record.id, record.made)) is some(version)
-    and identical(version.value, record.values)
-    and history.is_quiet(state.record_versions, record.id, record.made, Int.max_value())
+// It's a version of the record, and there's no later one.
+spec fn is_last(state: State, id: Text, last: FoundRecord) -> Bool {
+  identical(state.record_versions.row((id, last.made)), some(last.version()))
+    and history.is_quiet(state.record_versions, id, last.made, Int.max_value())
 }
 
 spec fn was_listed(state: State, span: Span, id: Text) -> Bool {
