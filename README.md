@@ -120,7 +120,7 @@ Only tested: that a choice which is added later goes last, and that groups and s
 - Renaming a field or a choice leaves every view with the same records, in the same groups and order. Adding or renaming one changes no other's id or name (src/fields.stet).
 - Saving a new order of choices leaves every view with the same records, in the same groups.
 
-**Reports** (src/reports.stet, src/causes.stet, src/report_routes.stet, src/stability.stet). Proved:
+**Reports** (src/reports.stet, src/causes.stet, src/cause_search.stet, src/report_routes.stet, src/stability.stet). Proved:
 - A report between two visits that are kept is never refused while the reader may see the view. It starts from `since`, or else the mark that its visit was opened with, or else the visit before.
 - The earlier visit's records, plus the arrivals, minus the departures, are exactly the later visit's. Each change is real, no record is reported twice, and no change of group is missed.
 - A reply counts all of those changes, so `previous_total + arrived - left = total`. Its pages give each change once, and have the same counts and changes whenever they're read.
@@ -154,4 +154,4 @@ Nothing checks what a reply's timing gives away. Once a view is shared again, it
 - That a read's memory doesn't grow with the history (src/long_history.tests), and that the largest filters are read in time on ordinary text. The first review in REVIEWS.md has a search of repetitive text that still times out.
 - That an inbox is counted in time with an old mark, a long filter or many saves of a sort (src/inbox_speed.tests).
 
-src/main.tests compares pages, reports, causes and inboxes with an independent model, src/causes.tests compares causes with another whose clock can go back, and the scripts in test/ run the built server with a full list. slow/delete_view.py takes a few minutes, so run it by hand.
+src/main.tests compares pages, reports, causes and inboxes with an independent model, src/cause_search.tests compares causes with another whose clock can go back, and the scripts in test/ run the built server with a full list. slow/delete_view.py takes a few minutes, so run it by hand.

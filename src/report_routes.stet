@@ -4,6 +4,7 @@ import json { Json }
 import server/http { Request, SignedIn }
 import server/verbs { Verbs }
 import ./cause_json { ShownCause }
+import ./cause_search
 import ./causes
 import ./definitions { Row }
 import ./fields { Schema }
@@ -132,7 +133,8 @@ pub fn report_reply(
   changes = reports.compare(before, after)
   page = paging.page_of(changes, wanted.from, wanted.limit)
   schema = state.schema_at(now.revision)
-  steps = previous.map(from => causes.causes_of(state, Span { reading, from, to: now }, page.items))
+  steps =
+    previous.map(from => cause_search.causes_of(state, Span { reading, from, to: now }, page.items))
   shown = List.filled_by(page.items.size, at => {
     change = page.items[at]
     found = steps else return show_change(schema, change, :first_visit)

@@ -5,6 +5,7 @@
 part proofs/tallies
 
 import json { Json }
+import ./cause_search
 import ./causes
 import ./definitions { Row }
 import ./history
@@ -85,7 +86,7 @@ fn are_news(state: State, span: Span, changes: [Change]) -> List<Bool> {
     }
   }
 
-  causes.causes_of(state, span, changes).map(found => {
+  cause_search.causes_of(state, span, changes).map(found => {
     cause = found else panic("nothing changes without a step that changes it")
     not cause.event.is_edit_by(span.reading.reader)
   })

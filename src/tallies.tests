@@ -47,7 +47,7 @@ fn counts_of_report(state: State, span: Span) -> Counts {
     left: changes.count(change => change.kind is :left),
     moved: changes.count(change => change.kind is :moved(_)),
     total: after.size,
-    news: causes.causes_of(state, span, changes).count(cause => match cause?.event {
+    news: cause_search.causes_of(state, span, changes).count(cause => match cause?.event {
       some(:record_edit(made)) | some(:view_edit(made)) => made.by.name != "ann"
       else => true
     }),

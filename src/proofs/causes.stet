@@ -1,78 +1,18 @@
-// What a search in causes.stet knows as it goes, and why it may skip what it does.
+// Lemmas that carry `is_settled` back in time, from the later visit.
 part of causes
 
-// The search has found the cause, or else nothing after its point has made a difference.
-spec fn is_sound(state: State, span: Span, change: Change, search: Search) -> Bool {
-  if search.cause is some(cause) { return is_cause(state, span, change, cause) }
-  revision = search.point.revision
-  span.from.revision <= revision
-    and is_settled(state, span, change, search.point)
-    and standing_then(state, span, change, span.to) == search.outcome
-    and history.is_version_at(state.record_versions, change.row.id, revision, search.version)
-    and search.steady.has(search.point.day)
-    and every day: Date {
-      if search.steady.has(day) {
-        standing_then(state, span, change, Point { revision, day }) == search.outcome
-      }
-    }
-}
-
-// It has found the cause, or else has got to this point in a timeline that has the view's edits.
-spec fn is_at(state: State, span: Span, change: Change, search: Search, point: Point) -> Bool {
-  is_sound(state, span, change, search)
-    and if search.cause is none {
-      search.point == point and not has_stayed(state, span, change)
-    }
-}
-
-spec fn suits(state: State, span: Span, change: Change, point: Point, lens: Lens) -> Bool {
-  is_lens(state, span.reading, defined_at(state, span, change, point.revision), lens)
-}
-
-spec fn can_cross(state: State, span: Span, change: Change, search: Search, step: Step) -> Bool {
-  search.cause is none
-    and is_sound(state, span, change, search)
-    and search.point == step.after
-    and is_real(state, subject_of(state, span, change), span.from, step)
-}
-
-spec fn can_go_back(
-  state: State,
-  span: Span,
-  change: Change,
-  search: Search,
-  lens: Lens,
-  start: Point,
-) -> Bool {
-  subject = subject_of(state, span, change)
-  is_sound(state, span, change, search)
-    and if search.cause is none {
-      is_start(state, subject, span.from, start)
-        and start.revision <= search.point.revision
-        and timeline.view_is_quiet(state, subject, start.revision, search.point.revision)
-        and suits(state, span, change, start, lens)
-    }
-}
-
-// It compares the definitions on either side of this step.
-spec fn is_likeness(state: State, span: Span, step: Step, alike: Likeness) -> Bool {
-  history.latest(state.definitions, span.reading.view, step.before.revision) is some(was)
-    and history.latest(state.definitions, span.reading.view, step.after.revision) is some(now)
-    and alike == likeness(was.value, now.value)
-}
-
-proof fn is_unsettled_at_first(state: State, span: Span, change: Change) {
+pub proof fn is_unsettled_at_first(state: State, span: Span, change: Change) {
   require is_change(state, span, change)
   claim not is_settled(state, span, change, span.from)
 }
 
-proof fn settled_at_the_end(state: State, span: Span, change: Change) {
+pub proof fn settled_at_the_end(state: State, span: Span, change: Change) {
   claim is_settled(state, span, change, span.to)
 
   prove makes_no_difference(state, span, change, span.to, Later { steps: [] })
 }
 
-proof fn settled_before_step(state: State, span: Span, change: Change, step: Step) {
+pub proof fn settled_before_step(state: State, span: Span, change: Change, step: Step) {
   require is_real(state, subject_of(state, span, change), span.from, step)
   require is_settled(state, span, change, step.after)
   require not differs(state, span, change, step.before, step.after)
@@ -85,7 +25,7 @@ proof fn settled_before_step(state: State, span: Span, change: Change, step: Ste
   }
 }
 
-proof fn same_definition(state: State, span: Span, change: Change, from: Int, to: Int) {
+pub proof fn same_definition(state: State, span: Span, change: Change, from: Int, to: Int) {
   require Int.min_value() <= from <= to <= Int.max_value()
   require timeline.view_is_quiet(state, subject_of(state, span, change), from, to)
   claim identical(
@@ -94,7 +34,7 @@ proof fn same_definition(state: State, span: Span, change: Change, from: Int, to
   )
 }
 
-proof fn settled_before_lull(state: State, span: Span, change: Change, from: Point, to: Point) {
+pub proof fn settled_before_lull(state: State, span: Span, change: Change, from: Point, to: Point) {
   require nothing_happens(state, subject_of(state, span, change), from, to)
   require is_settled(state, span, change, to)
   claim is_settled(state, span, change, from)
@@ -104,7 +44,7 @@ proof fn settled_before_lull(state: State, span: Span, change: Change, from: Poi
 }
 
 // `first` and `last` are days on the way from `start`, and no midnight between them matters.
-proof fn settled_before_midnights(
+pub proof fn settled_before_midnights(
   state: State,
   span: Span,
   change: Change,
@@ -129,57 +69,4 @@ proof fn settled_before_midnights(
     settled_before_step(state, span, change, step)
     settled_before_midnights(state, span, change, start, first, step.before.day)
   }
-}
-
-// A search may go straight to any of its steady days that's on the way to the last edit.
-proof fn can_skip(
-  state: State,
-  span: Span,
-  change: Change,
-  search: Search,
-  stop: Point,
-  point: Point,
-) {
-  require search.cause is none, is_sound(state, span, change, search)
-  require is_start(state, subject_of(state, span, change), span.from, stop)
-  require nothing_happens(
-    state,
-    subject_of(state, span, change),
-    Point { ..stop, day: search.point.day },
-    search.point,
-  )
-  require point.revision == stop.revision, search.steady.has(point.day)
-  require is_between(point.day, stop.day, search.point.day)
-  claim is_sound(state, span, change, Search { ..search, point })
-
-  same_definition(state, span, change, stop.revision, search.point.revision)
-  history.quiet_keeps_latest(
-    state.record_versions, change.row.id, stop.revision, search.point.revision,
-  )
-
-  settled_before_lull(state, span, change, Point { ..stop, day: search.point.day }, search.point)
-  settled_before_midnights(state, span, change, stop, point.day, search.point.day)
-}
-
-// A search may pass over an edit of the view that left its part alone.
-proof fn can_pass(
-  state: State,
-  span: Span,
-  change: Change,
-  search: Search,
-  step: Step,
-  alike: Likeness,
-) {
-  require step.event is :view_edit(_), can_cross(state, span, change, search, step)
-  require is_likeness(state, span, step, alike), alike.covers(change)
-  claim is_sound(state, span, change, Search { ..search, point: step.before })
-
-  history.quiet_keeps_latest(
-    state.record_versions, change.row.id, step.before.revision, step.after.revision,
-  )
-  prove every day: Date {
-    not differs(state, span, change, Point { ..step.before, day }, Point { ..step.after, day })
-  }
-
-  settled_before_step(state, span, change, step)
 }
