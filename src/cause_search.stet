@@ -1,4 +1,7 @@
 // Finding the cause of each change in a report. causes.stet says what a cause is.
+//
+// A search starts at the later visit, and goes back a step at a time until the record's standing
+// is different.
 part proofs/cause_search
 
 import time { Date }
@@ -7,7 +10,6 @@ import ./causes {
   standing_then, subject_of,
 }
 import ./days { Days, is_between }
-import ./definitions { Definition }
 import ./filters { Context }
 import ./history
 import ./invariants { is_valid }
@@ -15,43 +17,68 @@ import ./membership { Lens, Point, Span, is_lens }
 import ./records { FoundRecord }
 import ./reports { Change }
 import ./state { State }
+import ./stretches { Ending, Stretch, is_ending, is_stretch }
 import ./timeline { Step, is_real, is_start, nothing_happens }
 import ./values { Values }
 import ./views
 
-fn standing_of(change: Change, lens: Lens, record: Frozen<Values>?, day: Date) -> Standing {
-  match change.kind {
-    :arrived | :left => :listed(record is some(values) and lens.matches(values, day))
-    :moved(_) => :grouped(record.map(values => lens.definition.group_of(values, day)))
+// Returns the cause of each change, or none only if the state isn't valid. The searches go back
+// together, so that each of the view's definitions is looked up and made ready once for them all.
+pub fn causes_of(state: State, span: Span, changes: [Change]) -> List<Step?> {
+  proved require if is_valid(state) { are_changes(state, span, changes) }
+
+  // Every change has a cause.
+  claim result.size == changes.size
+  claim if is_valid(state) {
+    every i, change in changes {
+      result[i] is some(cause) and is_cause(state, span, change, cause)
+    }
   }
-}
 
-// Returns some days around `day` on which the standing is the same.
-fn steady_days(change: Change, lens: Lens, record: Frozen<Values>?, day: Date) -> Days {
-  values = record else return Days {}
-  match change.kind {
-    :arrived | :left =>
-      lens.matcher.steady_days(values, Context { reader: lens.reader, today: day })
-    :moved(_) => lens.definition.steady_group_days(values, day)
+  var stretch = stretches.last(state, span)
+  was = views.definition_at(state, span.reading.view, span.from.revision)
+  now = stretch.lens.definition
+  (filter_stayed, grouping_stayed) = (was.filter == now.filter, was.grouping == now.grouping)
+  var searches = changes.map(change => {
+    ignores_view_edits = if change.kind is :moved(_) { grouping_stayed } else { filter_stayed }
+    Search(state, span, change, stretch.lens, ignores_view_edits)
+  })
+
+  loop {
+    invariant if is_valid(state) {
+      is_stretch(state, span, stretch)
+        and every i, change in changes { has_reached(state, span, change, searches[i], stretch) }
+    }
+
+    for at, change in changes {
+      invariant if is_valid(state) {
+        every i, each in changes {
+          if i < at {
+            has_passed(state, span, each, searches[i], stretch)
+          } else {
+            has_reached(state, span, each, searches[i], stretch)
+          }
+        }
+      }
+
+      searches[at].go_through(state, span, change, stretch)
+    }
+
+    if searches.all(search => search.cause is not none) { break }
+    stretch = stretch.previous(state, span) else break
   }
+
+  searches.map(search => search.cause)
 }
 
-// Which parts two definitions have in common.
-data Likeness { filter: Bool, grouping: Bool }
-
-fn likeness(one: Definition, other: Definition) -> Likeness {
-  Likeness { filter: one.filter == other.filter, grouping: one.grouping == other.grouping }
-}
-
-// Returns whether they have the part that this change is about in common.
-fn Likeness.covers(self, change: Change) -> Bool {
-  if change.kind is :moved(_) { @grouping } else { @filter }
-}
-
-// The search for one change's cause, which goes back in time from the later visit.
+// The search for one change's cause.
 data Search {
   outcome: Standing,  // at the later visit
-  point: Point,       // Nothing after this has made a difference.
+
+  // The filter, or for a move the grouping, is the same at both visits.
+  ignores_view_edits: Bool,
+
+  point: Point,  // Nothing after this has made a difference.
 
   // The record's version at `point`, and the days on which it would have the same standing.
   version: FoundRecord?,
@@ -60,9 +87,17 @@ data Search {
   cause: Step? = none,
 }
 
-fn new_search(state: State, span: Span, change: Change, lens: Lens) -> Search {
+// Starts at the later visit, which the lens is from.
+fn Search.new(
+  state: State,
+  span: Span,
+  change: Change,
+  lens: Lens,
+  ignores_view_edits: Bool,
+) -> Search {
   claim if span.from.revision <= span.to.revision
-      and is_lens(state, span.reading, span.to.revision, lens) {
+      and is_lens(state, span.reading, span.to.revision, lens)
+      and ignores_view_edits == has_stayed(state, span, change) {
     result.cause is none and result.point == span.to and is_sound(state, span, change, result)
   }
 
@@ -72,54 +107,38 @@ fn new_search(state: State, span: Span, change: Change, lens: Lens) -> Search {
   values = version?.value
   Search {
     outcome: standing_of(change, lens, values, point.day),
+    ignores_view_edits,
     point,
     version,
     steady: steady_days(change, lens, values, point.day),
   }
 }
 
-// Goes back over a step, unless it's the cause. The lens is from just before it.
-fn Search.cross(edit self, state: State, span: Span, change: Change, lens: Lens, step: Step) {
+// Goes back until it finds the cause or reaches the stretch's start.
+fn Search.go_through(edit self, state: State, span: Span, change: Change, stretch: Stretch) {
   proved require if is_valid(state) {
-    can_cross(state, span, change, self, step) and suits(state, span, change, step.before, lens)
+    is_change(state, span, change)
+      and is_stretch(state, span, stretch)
+      and has_reached(state, span, change, self, stretch)
   }
 
-  claim if is_valid(state) {
-    is_sound(state, span, change, self) and if @cause is none { @point == step.before }
+  claim if is_valid(state) { has_passed(state, span, change, self, stretch) }
+
+  if @cause is none and stretch.ending is some(ending) {
+    @cross(state, span, change, stretch, ending.step)
   }
 
-  if step.event is :record_edit(_) {
-    @version = history.version_at(state.record_versions, change.row.id, step.before.revision)
+  // If the view's edits don't count, its last stretch might as well be the only one.
+  start = if @ignores_view_edits { span.from } else { stretch.start(span) }
+  proof if is_valid(state) {
+    causes.is_unsettled_at_first(state, span, change)
+    if @cause is none {
+      causes.same_definition(state, span, change, start.revision, @point.revision)
+    }
   }
-
-  values = @version?.value
-  prove if is_valid(state) {
-    history.is_version_at(state.record_versions, change.row.id, step.before.revision, @version)
-  }
-
-  standing = standing_of(change, lens, values, step.before.day)
-  prove if is_valid(state) { standing_then(state, span, change, step.before) == standing }
-  if standing != @outcome {
-    @cause = step
-  } else {
-    proof if is_valid(state) { causes.settled_before_step(state, span, change, step) }
-    @point = step.before
-    @steady = steady_days(change, lens, values, step.before.day)
-  }
-}
-
-// Goes back over the record's edits and the midnights, until it finds the cause or reaches `start`.
-// The view is as the lens has it for all of that time.
-fn Search.go_back(edit self, state: State, span: Span, change: Change, lens: Lens, start: Point) {
-  proved require if is_valid(state) { can_go_back(state, span, change, self, lens, start) }
-  claim if is_valid(state) {
-    is_sound(state, span, change, self) and if @cause is none { @point == start }
-  }
-
-  claim if old @cause is not none { @cause is not none }
 
   while @cause is none {
-    invariant if is_valid(state) { can_go_back(state, span, change, self, lens, start) }
+    invariant if is_valid(state) { can_go_back(state, span, change, self, stretch.lens, start) }
 
     edited = timeline.record_edit(@version, start)
     stop = edited?.after else start
@@ -139,27 +158,25 @@ fn Search.go_back(edit self, state: State, span: Span, change: Change, lens: Len
       causes.same_definition(state, span, change, start.revision, step.before.revision)
     }
 
-    @cross(state, span, change, lens, step)
+    @cross(state, span, change, stretch, step)
   }
 }
 
-// Like `cross`, but it doesn't try the record again if the edit left this change's part alone.
-fn Search.cross_view_edit(
+// Goes back over a step, unless it's the cause. The stretch is the one just before it.
+// It's inline because an inbox may call it for each change and each of the view's edits.
+inline fn Search.cross(
   edit self,
   state: State,
   span: Span,
   change: Change,
-  lens: Lens,
+  stretch: Stretch,
   step: Step,
-  alike: Likeness,
 ) {
   proved require if is_valid(state) {
-    is_sound(state, span, change, self)
-      and if @cause is none {
-        step.event is :view_edit(_)
-          and can_cross(state, span, change, self, step)
-          and suits(state, span, change, step.before, lens)
-          and is_likeness(state, span, step, alike)
+    can_cross(state, span, change, self, step)
+      and suits(state, span, change, step.before, stretch.lens)
+      and if step.event is :view_edit(_) {
+        stretch.ending is some(ending) and ending.step == step and is_ending(state, span, ending)
       }
   }
 
@@ -167,94 +184,48 @@ fn Search.cross_view_edit(
     is_sound(state, span, change, self) and if @cause is none { @point == step.before }
   }
 
-  claim if old @cause is not none { @cause is not none }
+  match step.event {
+    :new_day => {}
+    :record_edit(_) =>
+      @version = history.version_at(state.record_versions, change.row.id, step.before.revision)
 
-  if @cause is not none { return }
-  if not alike.covers(change) { return @cross(state, span, change, lens, step) }
-  proof if is_valid(state) { can_pass(state, span, change, self, step, alike) }
-  @point = step.before
+    // Trying the record again is slow, and a view can be saved any number of times.
+    :view_edit(_) => if stretch.ending is some(ending) and not ending.bears_on(change) {
+      proof if is_valid(state) { can_pass(state, span, change, self, ending) }
+      @point = step.before
+      return
+    }
+  }
+
+  values = @version?.value
+  prove if is_valid(state) {
+    history.is_version_at(state.record_versions, change.row.id, step.before.revision, @version)
+  }
+
+  standing = standing_of(change, stretch.lens, values, step.before.day)
+  prove if is_valid(state) { standing_then(state, span, change, step.before) == standing }
+  if standing != @outcome {
+    @cause = step
+  } else {
+    proof if is_valid(state) { causes.settled_before_step(state, span, change, step) }
+    @point = step.before
+    @steady = steady_days(change, stretch.lens, values, step.before.day)
+  }
 }
 
-// Starts a search, and finishes it if the view's edits don't count for this change.
-fn start_search(state: State, span: Span, change: Change, lens: Lens, stayed: Likeness) -> Search {
-  proved require if is_valid(state) {
-    span.from.revision <= span.to.revision
-      and is_change(state, span, change)
-      and is_lens(state, span.reading, span.to.revision, lens)
-      and stayed.covers(change) == has_stayed(state, span, change)
+fn standing_of(change: Change, lens: Lens, record: Frozen<Values>?, day: Date) -> Standing {
+  match change.kind {
+    :arrived | :left => :listed(record is some(values) and lens.matches(values, day))
+    :moved(_) => :grouped(record.map(values => lens.definition.group_of(values, day)))
   }
-
-  claim if is_valid(state) { is_at(state, span, change, result, span.to) }
-
-  var search = new_search(state, span, change, lens)
-  if stayed.covers(change) { search.go_back(state, span, change, lens, span.from) }
-  search
 }
 
-// Returns the cause of each change, or none only if the state isn't valid. The searches go back
-// together, so that each of the view's definitions is looked up and made ready once for them all.
-pub fn causes_of(state: State, span: Span, changes: [Change]) -> List<Step?> {
-  proved require if is_valid(state) { are_changes(state, span, changes) }
-
-  // Every change has a cause.
-  claim result.size == changes.size
-  claim if is_valid(state) {
-    every i, change in changes {
-      result[i] is some(cause) and is_cause(state, span, change, cause)
-    }
+// Returns some days around `day` on which the standing is the same.
+fn steady_days(change: Change, lens: Lens, record: Frozen<Values>?, day: Date) -> Days {
+  values = record else return Days {}
+  match change.kind {
+    :arrived | :left =>
+      lens.matcher.steady_days(values, Context { reader: lens.reader, today: day })
+    :moved(_) => lens.definition.steady_group_days(values, day)
   }
-
-  Span { reading, from, to } = span
-  var point = to, lens = reading.lens_at(state, to.revision)
-
-  // If the filter or the grouping is the same at both visits, it's taken to have stayed so.
-  stayed = likeness(views.definition_at(state, reading.view, from.revision), lens.definition)
-  var searches = changes.map(change => start_search(state, span, change, lens, stayed))
-  while searches.any(search => search.cause is none) {
-    invariant if is_valid(state) {
-      from.revision <= point.revision
-        and is_lens(state, reading, point.revision, lens)
-        and every i, change in changes { is_at(state, span, change, searches[i], point) }
-    }
-
-    edited = timeline.last_view_edit(state, reading.view, from, point.revision)
-    start = edited?.after else from
-    for at, change in changes {
-      invariant if is_valid(state) {
-        every i, each in changes {
-          is_at(state, span, each, searches[i], if i < at { start } else { point })
-        }
-      }
-
-      searches[at].go_back(state, span, change, lens, start)
-    }
-
-    proof if is_valid(state) and edited is none {
-      prove every i, change in changes { searches[i].cause is not none } by {
-        causes.is_unsettled_at_first(state, span, change)
-      }
-    }
-
-    step = edited else break
-    point = step.before
-    definition = views.definition_at(state, reading.view, point.revision)
-    alike = likeness(definition, lens.definition)
-    if alike.filter {
-      lens.definition = definition
-    } else {
-      lens = reading.lens_at(state, point.revision)
-    }
-
-    for at, change in changes {
-      invariant if is_valid(state) {
-        every i, each in changes {
-          is_at(state, span, each, searches[i], if i < at { point } else { start })
-        }
-      }
-
-      searches[at].cross_view_edit(state, span, change, lens, step, alike)
-    }
-  }
-
-  searches.map(search => search.cause)
 }

@@ -6,6 +6,7 @@ spec fn is_sound(state: State, span: Span, change: Change, search: Search) -> Bo
   if search.cause is some(cause) { return is_cause(state, span, change, cause) }
   revision = search.point.revision
   span.from.revision <= revision
+    and search.ignores_view_edits == has_stayed(state, span, change)
     and is_settled(state, span, change, search.point)
     and standing_then(state, span, change, span.to) == search.outcome
     and history.is_version_at(state.record_versions, change.row.id, revision, search.version)
@@ -17,11 +18,34 @@ spec fn is_sound(state: State, span: Span, change: Change, search: Search) -> Bo
     }
 }
 
-// It has found the cause, or else has got to this point in a timeline that has the view's edits.
-spec fn is_at(state: State, span: Span, change: Change, search: Search, point: Point) -> Bool {
+// It has found the cause, or else is about to enter the stretch, from its later end.
+spec fn has_reached(
+  state: State,
+  span: Span,
+  change: Change,
+  search: Search,
+  stretch: Stretch,
+) -> Bool {
   is_sound(state, span, change, search)
     and if search.cause is none {
-      search.point == point and not has_stayed(state, span, change)
+      match stretch.ending {
+        some(ending) => search.point == ending.step.after and not search.ignores_view_edits
+        none => search.point == span.to
+      }
+    }
+}
+
+// It has found the cause, or else there's an earlier stretch for it to enter.
+spec fn has_passed(
+  state: State,
+  span: Span,
+  change: Change,
+  search: Search,
+  stretch: Stretch,
+) -> Bool {
+  is_sound(state, span, change, search)
+    and if search.cause is none {
+      stretch.beginning?.after == search.point and not search.ignores_view_edits
     }
 }
 
@@ -52,13 +76,6 @@ spec fn can_go_back(
         and timeline.view_is_quiet(state, subject, start.revision, search.point.revision)
         and suits(state, span, change, start, lens)
     }
-}
-
-// It compares the definitions on either side of this step.
-spec fn is_likeness(state: State, span: Span, step: Step, alike: Likeness) -> Bool {
-  history.latest(state.definitions, span.reading.view, step.before.revision) is some(was)
-    and history.latest(state.definitions, span.reading.view, step.after.revision) is some(now)
-    and alike == likeness(was.value, now.value)
 }
 
 // A search may go straight to any of its steady days that's on the way to the last edit.
@@ -98,24 +115,16 @@ proof fn can_skip(
 }
 
 // A search may pass over an edit of the view that left its part alone.
-proof fn can_pass(
-  state: State,
-  span: Span,
-  change: Change,
-  search: Search,
-  step: Step,
-  alike: Likeness,
-) {
-  require step.event is :view_edit(_), can_cross(state, span, change, search, step)
-  require is_likeness(state, span, step, alike), alike.covers(change)
-  claim is_sound(state, span, change, Search { ..search, point: step.before })
+proof fn can_pass(state: State, span: Span, change: Change, search: Search, ending: Ending) {
+  require is_ending(state, span, ending), not ending.bears_on(change)
+  require can_cross(state, span, change, search, ending.step)
+  claim is_sound(state, span, change, Search { ..search, point: ending.step.before })
 
-  history.quiet_keeps_latest(
-    state.record_versions, change.row.id, step.before.revision, step.after.revision,
-  )
+  Step { before, after, .. } = ending.step
+  history.quiet_keeps_latest(state.record_versions, change.row.id, before.revision, after.revision)
   prove every day: Date {
-    not differs(state, span, change, Point { ..step.before, day }, Point { ..step.after, day })
+    not differs(state, span, change, Point { ..before, day }, Point { ..after, day })
   }
 
-  causes.settled_before_step(state, span, change, step)
+  causes.settled_before_step(state, span, change, ending.step)
 }
