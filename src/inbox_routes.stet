@@ -10,6 +10,7 @@ import ./membership { Point, Reading, Span }
 import ./state { State, database }
 import ./tallies { Counts }
 import ./view_routes { Wanted }
+import ./views
 import ./visit_routes { scans_the_list }
 
 pub fn add_routes(edit router: http.Router<Text>) {
@@ -31,8 +32,7 @@ fn inbox(caller: SignedIn<Text>, request: Request, wanted: Wanted) -> InboxRespo
 pub fn inbox_reply(state: State, reader: Str, today: Date, wanted: Wanted) -> InboxResponse {
   // Each entry is a view that the reader may see and has marked, with their own mark.
   claim every entry in result.views {
-    state.views.row(entry.view.value.id) is some(view)
-      and (view.is_shared or view.owner.id == reader)
+    views.may_see(state, reader, entry.view.value.id)
       and state.marks.row((entry.view.value.id, reader)) == entry.view.value.mark
   }
 

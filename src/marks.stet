@@ -35,9 +35,7 @@ pub fn advance(edit state: State, reading: Reading, number: Int) -> Int {
 }
 
 pub fn delete(edit state: State, reading: Reading) {
-  claim succeeds
-    == ((old state).views.row(reading.view) is some(view)
-      and (view.is_shared or view.owner.id == reading.reader))
+  claim succeeds == views.may_see(old state, reading.reader, reading.view)
   claim if succeeds { state.marks.row((reading.view, reading.reader)) is none }
   claim only_mark_differs(state, old state, reading)
 

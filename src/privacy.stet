@@ -53,12 +53,9 @@ pub fn private_view_seems_not_to_exist(
   stamp: Stamp,
   ask: Ask,
 ) -> ProofOnly<Bool> fails nothing {
+  proved require state.views.row(id) is not none, not views.may_see(state, stamp.by.id, id)
+  proved require other.views.row(id) is none
   claim result
-
-  view = state.views.get(id) else return proof_only(true)
-  if view.is_shared or view.owner.id == stamp.by.id or other.views.has(id) {
-    return proof_only(true)
-  }
 
   if_private = refusal_of(edit state, id, stamp, ask)
   if_missing = refusal_of(edit other, id, stamp, ask)

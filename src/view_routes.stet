@@ -40,9 +40,7 @@ fn list(caller: SignedIn<Text>, request: Request, wanted: Wanted) -> ViewsRespon
 }
 
 fn list_reply(state: State, reader: Str, wanted: Wanted) -> ViewsResponse {
-  claim every listed in result.views {
-    state.views.row(listed.id) is some(view) and (view.is_shared or view.owner.id == reader)
-  }
+  claim every listed in result.views { views.may_see(state, reader, listed.id) }
 
   page = state.views.all().page<ViewSummary>(wanted.from, wanted.limit, (id, view) => {
     if view.is_visible_to(reader) { summarize(id, view) } else { none }

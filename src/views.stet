@@ -15,10 +15,15 @@ pub data Draft { name: Name, is_shared: Bool, definition: Definition }
 
 pub fn View.is_visible_to(self, reader: Str) -> Bool { @is_shared or @owner.id == reader }
 
+// The view exists, and is shared or is the reader's own. The claims use this and not
+// `is_visible_to`, so that they'd catch a slip in that.
+pub spec fn may_see(state: State, reader: Text, id: Text) -> Bool {
+  state.views.row(id) is some(view) and (view.is_shared or view.owner.id == reader)
+}
+
 // Someone else's private view gets 404, as if it didn't exist.
 pub fn visible(state: State, reader: Str, id: Str) -> View {
-  claim succeeds
-    == (state.views.row(id) is some(view) and (view.is_shared or view.owner.id == reader))
+  claim succeeds == may_see(state, reader, id)
 
   view = error.found(state.views.get(id))
   if not view.is_visible_to(reader) { fail error.not_found() }

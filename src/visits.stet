@@ -77,9 +77,7 @@ fn drop_unless_needed(edit state: State, reading: Reading, number: Int) {
 // Returns the new visit's number.
 pub fn open(edit state: State, view: Str, stamp: Stamp) -> Int {
   // Whoever may see a view can open it, and then has a visit to it as it stands now.
-  claim succeeds
-    == ((old state).views.row(view) is some(seen)
-      and (seen.is_shared or seen.owner.id == stamp.by.id))
+  claim succeeds == views.may_see(old state, stamp.by.id, view)
   claim if succeeds {
     state.visits.row((view, stamp.by.id, result))?.point
       == Point { revision: state.revision, day: stamp.day }
@@ -127,8 +125,7 @@ pub fn open(edit state: State, view: Str, stamp: Stamp) -> Int {
 
 // The reader may still see the view, and the visit is still one of those that are kept.
 pub spec fn is_kept(state: State, reading: Reading, number: Int) -> Bool {
-  state.views.row(reading.view) is some(view)
-    and (view.is_shared or view.owner.id == reading.reader)
+  views.may_see(state, reading.reader, reading.view)
     and state.visits.row((reading.view, reading.reader, number)) is not none
 }
 
