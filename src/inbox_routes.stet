@@ -7,9 +7,9 @@ import server/verbs { Verbs }
 import ./calendar
 import ./invariants
 import ./membership { Point, Reading, Span }
+import ./paging { WantedViews }
 import ./state { State, database }
 import ./tallies { Counts }
-import ./view_routes { Wanted }
 import ./views
 import ./visit_routes { scans_the_list }
 
@@ -23,13 +23,13 @@ pub data Entry is Json { view: format.Flat<Followed>, counts: format.Flat<Counts
 pub data InboxResponse { views: List<Entry>, next: Text? }
 InboxResponse is Json { writes_null = true }
 
-fn inbox(caller: SignedIn<Text>, request: Request, wanted: Wanted) -> InboxResponse {
+fn inbox(caller: SignedIn<Text>, request: Request, wanted: WantedViews) -> InboxResponse {
   // The list and the day are read together, so that a wait can't put midnight between them.
   (state, today) = (database.state(), calendar.day_of(Clock.now()))
   request.compute(() => inbox_reply(state, caller.id, today, wanted))
 }
 
-pub fn inbox_reply(state: State, reader: Str, today: Date, wanted: Wanted) -> InboxResponse {
+pub fn inbox_reply(state: State, reader: Str, today: Date, wanted: WantedViews) -> InboxResponse {
   // Each entry is a view that the reader may see and has marked, with their own mark.
   claim every entry in result.views {
     views.may_see(state, reader, entry.view.value.id)

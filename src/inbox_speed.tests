@@ -10,12 +10,12 @@ import ./history { Stamp }
 import ./inbox_routes
 import ./marks
 import ./membership { Reading }
+import ./paging { WantedViews }
 import ./records { Patch }
 import ./samples { date, day_at, draft, person, stamp, text }
 import ./state { State }
 import ./tallies { Counts }
 import ./values { Value }
-import ./view_routes { Wanted }
 import ./views
 import ./visits
 
@@ -53,7 +53,7 @@ fn add_records(edit state: State, count: Int, by: Stamp, record: Patch) {
 
 fn inbox_within(limit: Duration, state: State, reader: Str, today: Date) -> List<Counts> {
   inbox = tasks.isolated(limits: tasks.Limits { cpu: :total(limit) }, () => {
-    inbox_routes.inbox_reply(state, reader, today, Wanted {})
+    inbox_routes.inbox_reply(state, reader, today, WantedViews {})
   })
 
   inbox.views.map(entry => entry.counts.value)

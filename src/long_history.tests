@@ -8,12 +8,12 @@ import ./history { Stamp }
 import ./inbox_routes
 import ./marks
 import ./membership { Reading }
+import ./paging { WantedViews }
 import ./records
 import ./report_routes { WantedReport }
 import ./samples { draft, stamp, text }
 import ./state { State }
 import ./tallies
-import ./view_routes { Wanted }
 import ./views
 import ./visit_routes { WantedPage }
 import ./visits
@@ -65,7 +65,7 @@ test "a page, a report and an inbox take little memory, whatever has happened an
     (
       visit_routes.page_reply(state, reading, number, WantedPage {}),
       report_routes.report_reply(state, reading, number, WantedReport { since: none }),
-      inbox_routes.inbox_reply(state, "bo", now.day, Wanted {}),
+      inbox_routes.inbox_reply(state, "bo", now.day, WantedViews {}),
     )
   })
 

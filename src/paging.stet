@@ -1,6 +1,11 @@
 // Cutting a list into pages. A visit's lists never change, so a cursor is just a position.
+import server/http
 
 pub type PageSize = Int where 1 <= it <= 200
+
+// Asks for a page of `GET /views` or of the inbox. Views come and go between pages, so here the
+// cursor is the store's own, which holds a key.
+pub data WantedViews is http.Query { from: Text = "", limit: PageSize = 50 }
 
 // `next` is where the following page starts, or none if this is the last.
 pub data Page<T> { items: List<T>, next: Size? }

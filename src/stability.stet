@@ -6,10 +6,10 @@ import ./history { Stamp }
 import ./inbox_routes { inbox_reply }
 import ./invariants { follows, is_valid, share_past }
 import ./membership { Point, Reading, Span, row_then }
+import ./paging { WantedViews }
 import ./report_routes { ReportResponse, WantedReport, report_reply }
 import ./state { State }
 import ./tallies
-import ./view_routes { Wanted }
 import ./visit_routes { WantedPage, page_reply }
 import ./visits { is_kept }
 
@@ -124,7 +124,7 @@ pub fn report_never_changes(
 pub fn inbox_agrees_with_report(
   edit state: State,
   stamp: Stamp,
-  wanted: Wanted,
+  wanted: WantedViews,
   at: Int,
 ) -> ProofOnly<Bool> fails nothing {
   proved require is_valid(state)

@@ -8,7 +8,7 @@ import server/verbs { Verbs }
 import ./accounts
 import ./definition_json { ShownDefinition }
 import ./fields { Name }
-import ./paging { PageSize }
+import ./paging { WantedViews }
 import ./state { State, database }
 import ./value_json { Names }
 import ./views { Draft }
@@ -33,13 +33,11 @@ fn summarize(id: Str, view: views.View) -> ViewSummary {
 data ViewsResponse { views: List<ViewSummary>, next: Text? }
 ViewsResponse is Json { writes_null = true }
 
-pub data Wanted is http.Query { from: Text = "", limit: PageSize = 50 }
-
-fn list(caller: SignedIn<Text>, request: Request, wanted: Wanted) -> ViewsResponse {
+fn list(caller: SignedIn<Text>, request: Request, wanted: WantedViews) -> ViewsResponse {
   database.read(request, state => list_reply(state, caller.id, wanted))
 }
 
-fn list_reply(state: State, reader: Str, wanted: Wanted) -> ViewsResponse {
+fn list_reply(state: State, reader: Str, wanted: WantedViews) -> ViewsResponse {
   claim every listed in result.views { views.may_see(state, reader, listed.id) }
 
   page = state.views.all().page<ViewSummary>(wanted.from, wanted.limit, (id, view) => {
