@@ -15,6 +15,10 @@ const max_standstill = 1m
 
 // Returns the time to save with a change. It's the machine's, since that's all that a read can see,
 // and an inbox has to have the day that a visit would get.
+//
+// The clock is read a little after `tx.now` was, and may have moved since. `State.rules` refuses a
+// time that fails `is_now`, so it's held to that range: no later than `tx.now`, which is the usual
+// answer, and no earlier than a standstill allows, in case the clock has only just been set back.
 pub fn time_of_change(tx_now: Moment) -> Moment {
   min(max(Clock.now(), tx_now - max_standstill), tx_now)
 }
