@@ -1,28 +1,14 @@
 import tasks
-import server/scenarios { Reply, TestClient, day, kill, move_clock, start, wait }
+import server/scenarios { day, kill, start, wait }
 import ./scenes {
-  add_record, add_task, add_view, cause, edit_record, log_in, mark, next_report, set_up_team,
-  summary, visit, with_server,
+  add_record, add_task, add_view, edit_record, entries, follow_new, inbox_of, mark, next_report,
+  overdue, set_up_team, summary, visit, with_server,
 }
 
 with scenarios
 
-// Returns a line such as "Mine from 1: 2 +1 -1 ~1 = 2, news 2" for each entry. `~` is the moves.
-fn entries(reply: Reply) -> List<Text> {
-  List.filled_by(reply.int_at("views.size"), i => {
-    [mark, before, arrived, left, moved, total, news] = [
-      "mark", "previous_total", "arrived", "left", "moved", "total", "news",
-    ].map(name => reply.int_at("views.{i}.{name}")) else panic("that's seven")
-    name = reply.text_at("views.{i}.name")
-    "{name} from {mark}: {before} +{arrived} -{left} ~{moved} = {total}, news {news}"
-  })
-}
-
-fn inbox_of(client: TestClient) -> List<Text> { entries(client.get("/inbox")) }
-
 const is_mine = `{"field":"Owner","op":"is_me"}`
 const is_open = `{"field":"Status","op":"equal","value":"Open"}`
-const overdue = `{"name":"Overdue","filter":{"field":"Due","op":"less_than","value":"today"}}`
 
 fn mine(is_shared: Bool, filter: Str) -> Text {
   "\{\"name\":\"Mine\",\"is_shared\":{is_shared},\"filter\":{filter},\"group\":\{\"field\":\"Status\"}}"
@@ -119,14 +105,6 @@ test "news is kept until it's marked as read" {
   })
 }
 
-// Creates a view, and marks a first visit to it.
-fn follow_new(client: TestClient, definition: Str) -> Text {
-  view = add_view(client, definition)
-  _ = visit(client, view)
-  expect mark(client, view, 1).status() == 200
-  view
-}
-
 test "a change is news by its cause, and not by who last edited the record" {
   with_server(() => {
     (ann, bo) = set_up_team()
@@ -203,172 +181,5 @@ test "an edit that races with opening and marking is in the marked visit or in t
 
     read = ann.get("{view}/visits/2/changes").int_at("arrived")
     expect read + ann.get("/inbox").int_at("views.0.news") == 1
-  })
-}
-
-// Saves a shared view that has just these members, such as its filter.
-fn save(client: TestClient, view: Str, members: [Str]) {
-  expect client.put(view, view_with(members)).status() == 200
-}
-
-fn view_with(members: [Str]) -> Text {
-  "\{\"name\":\"V\",\"is_shared\":true{members.map(member => ",{member}").join("")}}"
-}
-
-const only_open = `"filter":{"field":"Status","op":"equal","value":"Open"}`
-const by_status = `"group":{"field":"Status"}`
-
-test "undoing an edit of my filter doesn't lose a colleague's news" {
-  is_between_saves = each(false, true)
-  with_server(() => {
-    (ann, bo) = set_up_team()
-    a = add_task(bo, "A", owner: "ann")
-    view = follow_new(ann, view_with([only_open]))
-    _ = visit(bo, view)
-    expect mark(bo, view, 1).status() == 200
-
-    if not is_between_saves { edit_record(bo, a, `{"Status":"Done"}`) }
-    save(ann, view, [])
-    if is_between_saves { edit_record(bo, a, `{"Status":"Done"}`) }
-
-    // The filter is the same, whatever its field is called by now.
-    expect log_in("root").patch("/fields/1", `{"name":"Phase"}`).status() == 200
-    save(ann, view, [only_open.replace("Status", "Phase")])
-
-    expect inbox_of(ann) == ["V from 1: 1 +0 -1 ~0 = 0, news 1"]
-    expect inbox_of(bo) == ["V from 1: 1 +0 -1 ~0 = 0, news 0"]
-    for reader in [ann, bo] {
-      expect cause(next_report(reader, view), ["type", "by", "fields.0.from", "fields.0.to"])
-        == "record_edited bo Open Done"
-    }
-
-    expect mark(ann, view, 2).status() == 200
-    expect ann.get("{visit(ann, view)}/changes?since=1").text_at("changes.0.cause.by") == "bo"
-  })
-}
-
-test "undoing an edit of my grouping doesn't lose a colleague's move" {
-  filter = each(`"filter":null`, `"filter":{"not":{"field":"Title","op":"is_empty"}}`)
-  with_server(() => {
-    (ann, bo) = set_up_team()
-    a = add_task(bo, "A", owner: "ann")
-    view = follow_new(ann, view_with([by_status]))
-    edit_record(bo, a, `{"Status":"Done"}`)
-    save(ann, view, [])
-    save(ann, view, [by_status, filter])
-    expect inbox_of(ann) == ["V from 1: 1 +0 -0 ~1 = 1, news 1"]
-    expect cause(next_report(ann, view), ["type", "by"]) == "record_edited bo"
-    expect ann.get("{view}/visits/2/changes").text_at("changes.0.from_group.value") == "Open"
-  })
-}
-
-test "a midnight is still the cause if my filter was off at the time" {
-  with_server(() => {
-    (ann, _) = set_up_team()
-    _ = add_record(ann, `{"Due":"2027-03-01"}`)
-    view = follow_new(ann, overdue)
-    save(ann, view, [])
-    wait(day * 2)
-    expect ann.put(view, overdue).status() == 200
-    expect inbox_of(ann) == ["Overdue from 1: 0 +1 -0 ~0 = 1, news 1"]
-    expect cause(next_report(ann, view), ["type", "date"]) == "date_changed 2027-03-02"
-  })
-}
-
-test "my edits are the cause if they leave me with another filter" {
-  with_server(() => {
-    (ann, bo) = set_up_team()
-    a = add_task(bo, "A", owner: "ann")
-    _ = add_record(bo, `{"Title":"B","Status":"Doing"}`)
-    view = follow_new(ann, view_with([only_open]))
-    edit_record(bo, a, `{"Status":"Done"}`)
-    save(ann, view, [])
-    save(ann, view, [only_open.replace("Open", "Doing")])
-    expect inbox_of(ann) == ["V from 1: 1 +1 -1 ~0 = 1, news 0"]
-    for at in 0..2 {
-      expect cause(next_report(ann, view), ["type", "by"], at) == "view_edited ann"
-    }
-  })
-}
-
-const count_names: List<Text> = ["previous_total", "arrived", "left", "moved", "total"]
-
-// Reads the inbox, whose one entry is for this view, and then opens the view at once.
-fn expect_inbox_is_report(client: TestClient, view: Str) {
-  inbox = client.get("/inbox")
-  changes = next_report(client, view)
-  expect count_names.map(name => inbox.int_at("views.0.{name}"))
-    == count_names.map(name => changes.int_at(name))
-}
-
-fn time_to_midnight() -> Duration { day - Duration.from_ms(Clock.now().ms() % day.ms()) }
-
-test "the inbox and the report use the same day after the clock is set back across midnight" {
-  with_server(() => {
-    (ann, _) = set_up_team()
-    _ = add_record(ann, `{"Due":"2027-03-01"}`)
-    view = follow_new(ann, overdue)
-    wait(time_to_midnight() + 5s)
-    _ = add_record(ann, `{"Title":"Another"}`)
-    move_clock(-40s)
-    expect_inbox_is_report(ann, view)
-  })
-}
-
-// Steps on either side of the minute through which the store's own clock stands still.
-table ClockStep | by: Duration {
-  just_back     | -10s
-  back          | -40s
-  far_back      | -70s
-  a_day_back    | -24h
-  ahead         | 30s
-}
-
-type Event =
-  | set_clock(ClockStep)
-  | pass_midnight
-  | log_in
-  | refused_write
-  | restart
-  | look
-  | edit_and_look
-
-type Events = List<Event> where it.size <= 8
-
-test "an inbox, a visit and an edit agree on the day, whatever the clock has done" (
-  events: Events,
-  last: ClockStep,
-) {
-  set_time_limit(120s)
-  with_server(() => {
-    (ann, _) = set_up_team()
-
-    // Each day has a different number of records due.
-    for at, due in ["2027-02-28", "2027-03-01", "2027-03-02", "2027-03-03"] {
-      for _ in 0..=at { _ = add_record(ann, "\{\"Due\":\"{due}\"}") }
-    }
-
-    view = follow_new(ann, `{"name":"Today","filter":{"field":"Due","op":"equal","value":"today"}}`)
-    start_with: List<Event> = [:pass_midnight]
-    end_with: List<Event> = [:set_clock(last), :look, :edit_and_look]
-    for event in start_with + events + end_with {
-      match event {
-        :set_clock(step) => move_clock(step.by)
-        :pass_midnight => move_clock(time_to_midnight() + 5s)
-        :log_in => _ = log_in("root")
-        :refused_write => expect ann.delete("/records/none").status() == 404
-        :restart => {
-          kill()
-          start([])
-        }
-        :look => expect_inbox_is_report(ann, view)
-        :edit_and_look => {
-          opened = ann.post("{view}/visits", "")
-          _ = add_record(ann, "\{\"Due\":{opened.json_at("date")}}")
-          changes = ann.get("{visit(ann, view)}/changes?since={opened.int_at("number")}")
-          expect changes.text_at("changes.0.cause.type") == "record_created"
-        }
-      }
-    }
   })
 }

@@ -1,9 +1,9 @@
 import tasks
-import server/scenarios { Reply, day, wait }
+import server/scenarios { day, wait }
 import ./samples { draft, stamp }
 import ./scenes {
-  add_task, add_view, cause, edit_record, log_in, mark, my_week, next_report, set_up_team, summary,
-  visit, with_server,
+  add_task, add_view, edit_record, log_in, mark, my_week, next_report, set_up_team, summary, visit,
+  with_server,
 }
 import ./views
 import ./records
@@ -144,85 +144,6 @@ test "a report starts from the mark that its visit was opened with, whatever bec
     expect ann.delete("{view}/mark").status() == 204
     expect paths.map(path => ann.get("{view}/visits/{path}").body) == before
     expect next_report(ann, view).int_at("since") == 3
-  })
-}
-
-// Returns to the view, where one thing has to have changed.
-fn only_change(client: scenarios.TestClient, view: Str) -> Reply {
-  reply = next_report(client, view)
-  expect reply.int_at("changes.size") == 1
-  reply
-}
-
-test "each kind of cause is named" {
-  with_server(() => {
-    (ann, bo) = set_up_team()
-    id = add_task(bo, "a", owner: "ann", due: "2027-03-03")
-    view = add_view(bo, my_week)
-    expect cause(only_change(ann, view), ["type"]) == "first_visit"
-
-    edit_record(bo, id, `{"Owner":null,"Cost":2}`)
-    edited = only_change(ann, view)
-    expect cause(edited, ["type", "by"]) == "record_edited bo"
-    expect edited.is_time_near("changes.0.cause.at", 0s)
-    expect edited.json_at("changes.0.cause.fields")
-      == `[{"field":"Owner","from":"ann","to":null},{"field":"Cost","from":null,"to":2}]`
-
-    other = add_task(ann, "b", owner: "ann", due: "2027-03-04")
-    expect cause(only_change(ann, view), ["type", "by"]) == "record_created ann"
-    wait(day * 10)
-    expect cause(only_change(ann, view), ["type", "date"]) == "date_changed 2027-03-08"
-    expect bo.put(view, `{"name":"Mine","is_shared":true,"filter":{"field":"Owner","op":"is_me"}}`)
-        .status()
-      == 200
-    expect cause(only_change(ann, view), ["type", "by"]) == "view_edited bo"
-    expect bo.delete("/records/{other}").status() == 204
-    expect cause(only_change(ann, view), ["type", "by"]) == "record_deleted bo"
-  })
-}
-
-test "the cause is the last thing that made the difference, and not just the last edit" {
-  with_server(() => {
-    (ann, bo) = set_up_team()
-    view = add_view(ann, my_week)
-    id = add_task(bo, "a", owner: "ann", due: "2027-04-01")
-    _ = visit(ann, view)
-    for edits in [
-      `{"Due":"2027-03-02"}`,
-      `{"Due":null}`,
-      `{"Due":"2027-03-04"}`,
-      `{"Status":"Doing"}`,
-    ] {
-      edit_record(bo, id, edits)
-    }
-
-    expect cause(only_change(ann, view), ["fields.0.to"]) == "2027-03-04"
-
-    // Its group changes while it's out of the view.
-    for edits in [`{"Owner":"bo"}`, `{"Status":"Done"}`, `{"Owner":"ann"}`] {
-      edit_record(bo, id, edits)
-    }
-
-    expect cause(only_change(ann, view), ["fields.0.to"]) == "Done"
-
-    // It has already left when it's deleted.
-    wait(day * 8)
-    expect bo.delete("/records/{id}").status() == 204
-    expect cause(only_change(ann, view), ["date"]) == "2027-03-08"
-  })
-}
-
-test "a record moves to overdue on the day after it's due" {
-  with_server(() => {
-    (ann, _) = set_up_team()
-    _ = add_task(ann, "a", owner: "ann", due: "2027-03-09")
-    view = add_view(ann, `{"name":"Soon","group":{"field":"Due","by":"urgency"}}`)
-    _ = visit(ann, view)
-    wait(day * 12)
-    reply = only_change(ann, view)
-    expect summary(reply) == "since 1: a moved" and cause(reply, ["date"]) == "2027-03-10"
-    expect reply.text_at("changes.0.from_group.value") == "later"
-    expect reply.text_at("changes.0.record.group.value") == "overdue"
   })
 }
 

@@ -61,6 +61,8 @@ pub const my_week = """
   "filter":\{"all":[\{"field":"Owner","op":"is_me"},\{"field":"Due","op":"equal","value":"this_week"}]}}
   """
 
+pub const overdue = `{"name":"Overdue","filter":{"field":"Due","op":"less_than","value":"today"}}`
+
 // Returns the view's path.
 pub fn add_view(client: TestClient, view: Str) -> Text {
   "/views/{client.post("/views", view).text_at("id")}"
@@ -78,6 +80,14 @@ pub fn next_report(client: TestClient, view: Str) -> scenarios.Reply {
 
 pub fn mark(client: TestClient, view: Str, number: Int) -> scenarios.Reply {
   client.put("{view}/mark", "\{\"visit\":{number}}")
+}
+
+// Creates a view, and marks a first visit to it.
+pub fn follow_new(client: TestClient, definition: Str) -> Text {
+  view = add_view(client, definition)
+  _ = visit(client, view)
+  expect mark(client, view, 1).status() == 200
+  view
 }
 
 // Returns the titles of a page's records.
@@ -100,3 +110,16 @@ pub fn summary(report: scenarios.Reply) -> Text {
 pub fn cause(report: scenarios.Reply, names: [Str], at: Int = 0) -> Text {
   names.map(name => report.text_at("changes.{at}.cause.{name}")).join(" ")
 }
+
+// Returns a line such as "Mine from 1: 2 +1 -1 ~1 = 2, news 2" for each entry. `~` is the moves.
+pub fn entries(reply: scenarios.Reply) -> List<Text> {
+  List.filled_by(reply.int_at("views.size"), i => {
+    [mark, before, arrived, left, moved, total, news] = [
+      "mark", "previous_total", "arrived", "left", "moved", "total", "news",
+    ].map(name => reply.int_at("views.{i}.{name}")) else panic("that's seven")
+    name = reply.text_at("views.{i}.name")
+    "{name} from {mark}: {before} +{arrived} -{left} ~{moved} = {total}, news {news}"
+  })
+}
+
+pub fn inbox_of(client: TestClient) -> List<Text> { entries(client.get("/inbox")) }
