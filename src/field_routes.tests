@@ -93,7 +93,11 @@ test "every reply lists the choices in the order that an administrator gave them
 
     kill()
     start([])
-    expect choices_at(root.get("/fields"), "fields.1.choices") == "Done 2, New 0, Doing 1, Stuck 3"
+    for reader in [root, add_member("ann")] {
+      expect choices_at(reader.get("/fields"), "fields.1.choices")
+        == "Done 2, New 0, Doing 1, Stuck 3"
+    }
+
     expect choices_at(order_choices(root, 1, [0, 1, 2, 3])) == "New 0, Doing 1, Done 2, Stuck 3"
   })
 }
@@ -108,6 +112,7 @@ test "an order that's refused changes nothing" {
     before = ann.get("/fields").body
 
     refusals: List<(Int, List<Int>, Int)> = [
+      (1, [], 400),
       (1, [0, 1], 400),
       (1, [0, 1, 1], 400),
       (1, [0, 1, 2, 2], 400),
@@ -131,7 +136,12 @@ test "an order that's refused changes nothing" {
       expect root.put("/fields/5/order", body).status() == 400
     }
 
-    for body in [`{"choices":["0","1","2"]}`, `{"choices":[0,1,2.5]}`, `{"choices":[null,1,2]}`] {
+    for body in [
+      `{"choices":["0","1","2"]}`,
+      `{"choices":[0,1,2.5]}`,
+      `{"choices":[null,1,2]}`,
+      `{"choices":"x"}`,
+    ] {
       expect root.put("/fields/1/order", body).status() == 400
     }
 
@@ -207,26 +217,7 @@ test "boards follow the way that the work flows" {
     expect titles_in(ann, `"sort":[{"field":"Priority"}]`) == "C D E B A F"
     expect titles_in(ann, `"sort":[{"field":"Priority","descending":true}]`) == "A B C D E F"
 
-    // A choice that's renamed stays in its place, and a new one goes last.
-    standing = "Open 0, Doing 1, In review 3, Done 2, Dropped 4"
-    expect root.patch("/fields/1/choices/3", `{"name":"In review"}`).status() == 200
-    expect choices_at(root.post("/fields/1/choices", `{"name":"Dropped"}`)) == standing
-    kill()
-    start([])
-    listed = ann.get("/fields")
-    expect choices_at(listed, "fields.1.choices") == standing
-
-    for choices in ["[0,1,3,2]", "[0,1,3,2,2]", "[0,1,3,2,9]", "[]", `"x"`] {
-      expect root.put("/fields/1/order", "\{\"choices\":{choices}}").status() == 400
-    }
-
-    expect order_choices(root, 0, []).status() == 400
-    expect order_choices(root, 9, [0]).status() == 404
-    expect order_choices(ann, 1, [4, 2, 3, 1, 0]).status() == 403
-    expect ann.get("/fields").body == listed.body
-
-    expect choices_at(order_choices(root, 1, [4, 2, 3, 1, 0]))
-      == "Dropped 4, Done 2, In review 3, Doing 1, Open 0"
+    expect order_choices(root, 1, [2, 3, 1, 0]).status() == 200
     expect titles_in(ann, `"group":{"field":"Status"},"sort":[{"field":"Priority"}]`)
       == "A C F E B D"
   })

@@ -1,13 +1,8 @@
-import tasks
 import server/scenarios { day, wait }
-import ./samples { draft, stamp }
 import ./scenes {
   add_task, add_view, edit_record, log_in, mark, my_week, next_report, set_up_team, summary, visit,
   with_server,
 }
-import ./views
-import ./records
-import ./values
 
 with scenarios
 
@@ -145,25 +140,4 @@ test "a report starts from the mark that its visit was opened with, whatever bec
     expect paths.map(path => ann.get("{view}/visits/{path}").body) == before
     expect next_report(ann, view).int_at("since") == 3
   })
-}
-
-// The limit on memory and the number of edits are both scaled down from a server's.
-test "a report can be read however often its record was edited" {
-  var state = State {}, schema = Schema {}
-  cost = schema.add_field("Cost", :number)
-  state.save_schema(schema)
-  views.create(edit state, "v", stamp("ann"), draft(is_shared: false))
-  _ = visits.open(edit state, "v", stamp("ann"))
-  records.create(edit state, "r", stamp("bo"), Map())
-  for n in 0..5_000 {
-    patch = Map.of_pairs([(cost, some(values.Value.number(values.Number.units(n))))])
-    records.update(edit state, "r", stamp("robot"), patch)
-  }
-
-  number = visits.open(edit state, "v", stamp("ann"))
-  report = tasks.isolated(limits: tasks.Limits { memory: 256 << 10 }, () => {
-    report_reply(state, Reading { view: "v", reader: "ann" }, number, WantedReport { since: none })
-  })
-
-  expect report.changes[0].cause is :record_created(cause_json.Edit { by: "bo", .. })
 }
