@@ -34,6 +34,21 @@ test "a disabled member is shut out until they're enabled" {
   })
 }
 
+test "a disabled member's shared view stays, and a record can still name them" {
+  with_server(() => {
+    (ann, bo) = scenes.set_up_team()
+    root = scenes.log_in("root")
+    a = scenes.add_task(ann, "A")
+    view = scenes.add_view(bo, `{"name":"Everything","is_shared":true}`)
+    expect root.patch(member_path(root, "bo"), `{"is_disabled":true}`).status() == 200
+
+    expect ann.get("/views").text_at("views.0.owner") == "bo"
+    expect scenes.titles(ann.get("{scenes.visit(ann, view)}/records")) == "A"
+    expect root.delete(view).status() == 403
+    scenes.edit_record(ann, a, `{"Owner":"bo"}`)
+  })
+}
+
 test "the last administrator can't be removed, even by two at once" {
   with_server(() => {
     admins = [scenes.log_in("root"), add_member("ann")]

@@ -170,3 +170,55 @@ test "my edits are the cause if they leave me with another filter" {
     }
   })
 }
+
+test "my edit of a record takes the blame from a colleague's earlier one" {
+  with_server(() => {
+    (ann, bo) = set_up_team()
+    a = add_task(bo, "A")
+    view = follow_new(ann, view_with([by_status]))
+    edit_record(bo, a, `{"Status":"Done"}`)
+    edit_record(ann, a, `{"Status":"Doing"}`)
+    expect inbox_of(ann) == ["V from 1: 1 +0 -0 ~1 = 1, news 0"]
+
+    report = only_change(ann, view)
+    expect summary(report) == "since 1: A moved"
+    expect report.text_at("changes.0.from_group.value") == "Open"
+    expect cause(report, ["type", "by"]) == "record_edited ann"
+    expect report.json_at("changes.0.cause.fields")
+      == `[{"field":"Status","from":"Done","to":"Doing"}]`
+  })
+}
+
+test "a filter that's only reworded isn't the same" {
+  with_server(() => {
+    (ann, bo) = set_up_team()
+    a = add_task(bo, "A")
+    view = follow_new(ann, view_with([only_open]))
+    edit_record(bo, a, `{"Status":"Done"}`)
+    reworded = `"filter":{"all":[{"field":"Status","op":"equal","value":"Open"}]}`
+    save(ann, view, [reworded])
+    expect inbox_of(ann) == ["V from 1: 1 +0 -1 ~0 = 0, news 1"]
+    expect cause(only_change(ann, view), ["type", "by"]) == "record_edited bo"
+
+    save(ann, view, [])
+    save(ann, view, [reworded])
+    expect inbox_of(ann) == ["V from 1: 1 +0 -1 ~0 = 0, news 0"]
+    expect cause(only_change(ann, view), ["type", "by"]) == "view_edited ann"
+  })
+}
+
+test "ungrouping my view moves its records" {
+  with_server(() => {
+    (ann, bo) = set_up_team()
+    _ = add_task(bo, "A")
+    view = follow_new(ann, view_with([by_status]))
+    save(ann, view, [])
+    expect inbox_of(ann) == ["V from 1: 1 +0 -0 ~1 = 1, news 0"]
+
+    report = only_change(ann, view)
+    expect summary(report) == "since 1: A moved"
+    expect cause(report, ["type", "by"]) == "view_edited ann"
+    expect report.json_at("changes.0.from_group") == `{"field":"Status","value":"Open"}`
+    expect not report.json_at("changes.0.record").contains(`"group"`)
+  })
+}

@@ -1,7 +1,7 @@
 import server/scenarios { day, wait }
 import ./scenes {
-  add_task, add_view, edit_record, log_in, mark, my_week, next_report, set_up_team, summary, visit,
-  with_server,
+  add_task, add_view, cause, edit_record, follow_new, log_in, mark, my_week, next_report,
+  set_up_team, summary, visit, with_server,
 }
 
 with scenarios
@@ -139,5 +139,44 @@ test "a report starts from the mark that its visit was opened with, whatever bec
     expect ann.delete("{view}/mark").status() == 204
     expect paths.map(path => ann.get("{view}/visits/{path}").body) == before
     expect next_report(ann, view).int_at("since") == 3
+  })
+}
+
+test "a record that left has its earlier values, under the later visit's names" {
+  with_server(() => {
+    (ann, bo) = set_up_team()
+    a = add_task(bo, "A")
+    view = follow_new(ann, `{"name":"V","filter":{"field":"Status","op":"equal","value":"Open"}}`)
+    edit_record(bo, a, `{"Title":"Z","Status":"Done"}`)
+    for (path, name) in [("1", "Phase"), ("1/choices/0", "New")] {
+      expect log_in("root").patch("/fields/{path}", "\{\"name\":\"{name}\"}").status() == 200
+    }
+
+    report = next_report(ann, view)
+    expect summary(report) == "since 1: A left"
+    expect report.json_at("changes.0.record.values") == `{"Title":"A","Phase":"New"}`
+    expect cause(report, ["type", "by"]) == "record_edited bo"
+    expect report.json_at("changes.0.cause.fields")
+      == `[{"field":"Title","from":"A","to":"Z"},{"field":"Phase","from":"New","to":"Done"}]`
+    expect ann.get("{view}/visits/1/records").json_at("records.0.values")
+      == `{"Title":"A","Status":"Open"}`
+  })
+}
+
+test "an old marked visit is kept, though the one that its own report starts from isn't" {
+  with_server(() => {
+    (ann, bo) = set_up_team()
+    _ = add_task(bo, "A")
+    view = add_view(ann, `{"name":"Everything"}`)
+    for _ in 1..=2 { _ = visit(ann, view) }
+    expect mark(ann, view, 2).status() == 200
+    for _ in 3..=102 { _ = visit(ann, view) }
+    expect ann.get("{view}/visits/2/records").int_at("total") == 1
+    expect ann.get("{view}/visits/102/changes").int_at("since") == 2
+
+    gone = ann.get("{view}/visits/2/changes")
+    expect gone.status() == 410 and gone.text_at("error") == "visit_gone"
+    report = ann.get("{view}/visits/2/changes?since=0")
+    expect summary(report) == "since 0: A arrived" and cause(report, ["type"]) == "first_visit"
   })
 }

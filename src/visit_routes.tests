@@ -109,6 +109,18 @@ test "a view matches the same records when names are swapped" {
   })
 }
 
+test "a search ignores only simple case" {
+  with_server(() => {
+    (ann, _) = set_up_team()
+    _ = scenes.add_task(ann, "Straße")
+    for (word, total) in [("STRAßE", 1), ("STRASSE", 0)] {
+      filter = "\{\"field\":\"Title\",\"op\":\"contains\",\"value\":\"{word}\"}"
+      view = add_view(ann, "\{\"name\":\"Search\",\"filter\":{filter}}")
+      expect ann.get("{visit(ann, view)}/records").int_at("total") == total
+    }
+  })
+}
+
 test "a visit ends with the reader's access, or after 100 more" {
   with_server(() => {
     (ann, bo) = set_up_team()
