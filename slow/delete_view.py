@@ -5,17 +5,16 @@ Run it in an empty folder, with the built server's path in PROGRAM and a free po
 """
 import os
 import sys
-import time
 from concurrent.futures import ThreadPoolExecutor
 
 sys.path.insert(0, os.path.join(os.path.dirname(__file__), "..", "test"))
-import served
+from served import Member, Server, connect, timed
 
 READERS, VISITS = 3000, 100
 
 
 def read_often(reader):
-    connection = served.connect()
+    connection = connect()
     for _ in range(VISITS):
         reader.call("POST", view + "/visits", connection=connection)
     reader.call("PUT", view + "/mark", {"visit": 1})
@@ -29,25 +28,18 @@ def check_gone():
         bo.call("GET", view + path, status=404)
 
 
-server = served.start()
-try:
-    root = served.Member("root")
+with Server() as server:
+    root = Member("root")
     ann = root.add_member("ann")
-    view = "/views/" + ann.call("POST", "/views", {"name": "All", "is_shared": True})["id"]
+    view = ann.add_view({"name": "All", "is_shared": True})
     with ThreadPoolExecutor(4) as pool:
         readers = list(pool.map(root.add_member, [f"reader{n}" for n in range(READERS)]))
     with ThreadPoolExecutor(16) as pool:
         list(pool.map(read_often, readers))
 
-    began = time.monotonic()
-    ann.call("DELETE", view, status=204)
-    print(f"deleting the view: {time.monotonic() - began:.2f} s", flush=True)
+    with timed("deleting the view"):
+        ann.call("DELETE", view, status=204)
     check_gone()
-    server.kill()
-    server.wait()
 
-    server = served.start()
+    server.kill_and_restart()
     check_gone()
-finally:
-    server.kill()
-    server.wait()
