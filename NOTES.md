@@ -32,4 +32,3 @@ None.
 - **Visits that aren't kept.** A mark never expires, but reading or marking any visit that's no longer kept gets 410, even if it's before the mark. So does a report that starts from one, which an old marked visit's own report may do.
 - **Private and deleted views.** A view is private until it's shared, even from administrators. While it's private, other readers' visits and marks get 404. Deleting it deletes its visits and marks, which get 404 at once, though a much-used view's take a while to leave the store.
 - **Sharing a view again** shares its past. Its readers get their visits and marks back, and a report covers the time when it was private. It never shows a definition from then, but it can blame an edit from then, and so tell which of the reported records that definition matched.
-- **Lost access.** Nobody can reset another member's password, and a disabled member's shared views stay.

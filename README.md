@@ -1,39 +1,68 @@
 # Saved Views That Remember
 
-An HTTP service for one shared list of records. Administrators define its fields. Members save views with filters, groups and sort orders, including terms such as "mine" and "due this week". A reader pages through a view as it stood when they opened it. When they return, they get the records that arrived, left or changed group, each with the edit or the date that's responsible. They can mark a view as read, and an inbox counts what has happened in each since its mark.
+This is an HTTP service for a team that works through one shared list, such as its tasks or tickets. It tells each member what has changed in their own slice of that list.
+
+Administrators define the list's fields. Members save *views*, which filter, group and sort the records, and can use terms such as "mine" and "due this week". Each time that you open a view is a *visit*, and its pages show the view as it stood then, whatever is edited meanwhile. A visit's *report* lists the records that have arrived, left or changed group since you last looked, each with the edit or the date that caused it. If you *mark* a visit as read, your reports start from there, and your *inbox* counts what has happened since.
 
 ## Running it
+
+Build the server, and start it:
 
     stet build
     ADMIN_NAME=root ADMIN_PASSWORD='a long password' tmp/main
 
-`ADMIN_NAME` and `ADMIN_PASSWORD` add the first administrator. The other settings are `HOST` (127.0.0.1), `PORT` (8080), `DATA`, the folder for its data (data), and `TIME_ZONE`, which says when a day begins (UTC).
+`ADMIN_NAME` and `ADMIN_PASSWORD` add the first administrator. The server listens on `HOST` (127.0.0.1) and `PORT` (8080), and keeps its data in the folder `DATA` (data). `TIME_ZONE` (UTC) says when a day begins, for everyone.
 
-In another shell:
+In another shell, define three helpers, which need curl and Python. Then log in, and add two fields and a colleague:
 
     field() { python3 -c "import json, sys; print(json.load(sys.stdin)['$1'])"; }
-    api() { curl -s -X "$1" "127.0.0.1:8080$2" -H "Authorization: Bearer $TOKEN" ${3:+--json "$3"}; echo; }
-    TOKEN=$(curl -s 127.0.0.1:8080/login --json '{"name": "root", "password": "a long password"}' | field token)
+    log_in() { curl -s 127.0.0.1:8080/login --json "{\"name\": \"$1\", \"password\": \"$2\"}" | field token; }
+    api() { curl -s -X "$2" "127.0.0.1:8080$3" -H "Authorization: Bearer $1" ${4:+--json "$4"}; echo; }
 
-    api POST /fields '{"name": "Owner", "kind": "person"}'
-    api POST /fields '{"name": "Status", "kind": "choice", "choices": ["Open", "Done"]}'
-    RECORD=$(api POST /records '{"values": {"Owner": "root", "Status": "Open"}}' | field id)
-    VIEW=$(api POST /views '{"name": "Mine", "filter": {"field": "Owner", "op": "is_me"}, "group": {"field": "Status"}}' | field id)
+    ROOT=$(log_in root 'a long password')
+    api $ROOT POST /fields '{"name": "Owner", "kind": "person"}'
+    api $ROOT POST /fields '{"name": "Status", "kind": "choice", "choices": ["Open", "Done"]}'
+    api $ROOT POST /members '{"name": "bo", "password": "another long password"}'
+    BO=$(log_in bo 'another long password')
 
-    api POST /views/$VIEW/visits
-    api GET /views/$VIEW/visits/1/records
-    api PATCH /records/$RECORD '{"values": {"Status": "Done"}}'
-    api POST /views/$VIEW/visits
-    api GET /views/$VIEW/visits/2/changes
+Add a record, and save a view of your own records. Open the view, read its first page, and mark that visit as read:
 
-The last reply is like this:
+    RECORD=$(api $ROOT POST /records '{"values": {"Owner": "root", "Status": "Open"}}' | field id)
+    VIEW=$(api $ROOT POST /views '{"name": "Mine", "filter": {"field": "Owner", "op": "is_me"}, "group": {"field": "Status"}}' | field id)
+    api $ROOT POST /views/$VIEW/visits
+    api $ROOT GET /views/$VIEW/visits/1/records
+    api $ROOT PUT /views/$VIEW/mark '{"visit": 1}'
 
-    {"since": 1, "previous_total": 1, "arrived": 0, "left": 0, "moved": 1, "total": 1, "next": null,
+Now let Bo finish the record, and read your inbox:
+
+    api $BO PATCH /records/$RECORD '{"values": {"Status": "Done"}}'
+    api $ROOT GET /inbox
+
+It says that one record has moved, and that this is news to you:
+
+    {"views": [{"id": "…", "name": "Mine", "owner": "root", "mark": 1,
+                "previous_total": 1, "arrived": 0, "left": 0, "moved": 1, "total": 1, "news": 1}],
+     "next": null}
+
+Open the view again, and read that visit's report:
+
+    api $ROOT POST /views/$VIEW/visits
+    api $ROOT GET /views/$VIEW/visits/2/changes
+
+It says which record moved, and why:
+
+    {"since": 1, "previous_total": 1, "arrived": 0, "left": 0, "moved": 1, "total": 1,
      "changes": [{
        "change": "moved",
        "record": {"id": "…", "group": {"field": "Status", "value": "Done"}, "values": {"Owner": "root", "Status": "Done"}},
        "from_group": {"field": "Status", "value": "Open"},
-       "cause": {"type": "record_edited", "by": "root", "at": "…", "fields": [{"field": "Status", "from": "Open", "to": "Done"}]}}]}
+       "cause": {"type": "record_edited", "by": "bo", "at": "…", "fields": [{"field": "Status", "from": "Open", "to": "Done"}]}}],
+     "next": null}
+
+Mark the second visit, and the inbox's `moved` and `news` go back to 0:
+
+    api $ROOT PUT /views/$VIEW/mark '{"visit": 2}'
+    api $ROOT GET /inbox
 
 ## Routes
 
@@ -77,17 +106,26 @@ A date can also be compared with `today`, `this_week` or `this_month`, with an o
 
 **A group** is `{"field"}`. For a date, add `"by": "urgency"` to get the groups `overdue`, `today`, `this_week` and `later`. **A sort** is a list of `{"field", "descending"}`. Choices are grouped and sorted in their field's order, as it was when the visit was opened.
 
-**A cause's** `type` is `record_created`, `record_edited`, `record_deleted` or `view_edited`, with `by` and `at`, or `date_changed`, with the `date` that began. On a first visit everything arrives, with the cause `first_visit`. If the filter is the same at both visits, no edit of the view is the cause of an arrival or a departure, and likewise for the grouping and a move.
+**A cause's** `type` is `record_created`, `record_edited`, `record_deleted` or `view_edited`, with `by` and `at`, or `date_changed`, with the `date` that began. On a first visit everything arrives, with the cause `first_visit`. NOTES.md says which edit or date is blamed when there are several.
 
-**An entry in the inbox** has the view's `id`, `name` and `owner`, your `mark`, and the `previous_total`, `arrived`, `left`, `moved` and `total` of the report that you'd get by opening it now. `news` is how many of those changes have a cause other than your own edit of a record or of the view. Reading the inbox makes no visit and changes nothing.
+**An entry in the inbox** has the view's `id`, `name` and `owner`, your `mark`, and the `previous_total`, `arrived`, `left`, `moved` and `total` of the report that you'd get by opening it now. `news` is how many of those changes have a cause other than your own edit of a record or of the view. Creating or deleting a record counts as an edit, and a new day is always news. Reading the inbox makes no visit and changes nothing.
 
-**Limits.** 100,000 records, with 16 KiB of text each; 100 fields, with 200 choices each; 200 views for each member, with 100 filter parts, 16 levels and 5 sort terms each; and the last 100 visits of each reader to each view, along with any that was the mark when one of those was opened. Numbers are under 10^14, with up to four decimal places. A request's body may have 64 KiB, or 320 KiB for a field or a record.
+## Limits
 
-**Time.** Each page scans the list, which takes about 0.2 s at 100,000 records, and a second more for each million that have been deleted. A report scans it twice. `contains` adds about a second for each 200 MB of text that isn't ASCII, and usually less for ASCII (REVIEWS.md has an exception). A report also goes back through the edits since each change's cause. A request gets 504 after 30 s, so if a view or a record has had tens of thousands of edits, ask for a smaller `limit`. When many slow reads run at once, others may get 429.
+**Sizes.** The list can hold 100,000 records, with 16 KiB of text each, and 100 fields, with 200 choices each. Each member can have 200 views, and a view can have 100 filter parts, 16 levels of filter and 5 sort terms. Your last 100 visits to each view are kept, along with any that was your mark when one of those was opened. Numbers are under 10^14, with up to four decimal places. A request's body may have 64 KiB, or 320 KiB for a field or a record.
 
-An inbox scans the list once for its whole page, and tries each view's filter twice on each record. For 20 views such as "mine, due this week" that takes about a second. It also looks for the cause of each change in a record or a view that you've edited since the mark. If that's all 100,000 records, the 20 views take about three seconds, however old the marks are. That search tries a record again for each of its edits, and for each day on which a relative term changes its answer for that record. If the filter isn't the one that you marked, it also tries each filter since, though not each sort. So if you follow many views that search long texts, have dozens of relative terms or have had many filters, ask for a smaller `limit`.
+**Slow reads.** A request gets 504 after 30 s, and when many slow reads run at once, others may get 429.
+- A page scans the list, which takes about 0.2 s at 100,000 records, and a second more for each million that have been deleted. A report scans it twice.
+- `contains` adds about a second for each 200 MB of text that isn't ASCII, and usually less for ASCII. It's much slower on repetitive text: a filter of 99 parts over 400 MB of 0s and 1s gets 504.
+- A report goes back through the edits since each change's cause. If a view or a record has had tens of thousands of edits, ask for a smaller `limit`.
+- An inbox of 20 views such as "mine, due this week" takes about a second at 100,000 records. If you've edited all of those records since your marks, it takes three or four, however old the marks are. It takes longer if your views search long texts, have dozens of relative terms or have had many filters, so ask for a smaller `limit` then.
+- One slow view fails its whole page of the inbox, for everyone who follows it, and the 504 doesn't say which view it was.
 
 **Memory.** Each edit saves a whole copy of the record, or of all the fields, in memory, and no copy is ever removed. When memory is nearly full, members' writes get 507, including deleting a record and opening a view. Restart with a larger `STET_MEMORY` to go on.
+
+**Accounts.** Nobody can reset a forgotten password, so that member needs a new account under another name. Nobody can remove a disabled member's shared view, not even an administrator, so it stays in everyone's list.
+
+**Text.** `contains` ignores only simple case. So "STRAßE" finds "Straße", but "STRASSE" doesn't, and "café" doesn't find the same word written with a separate accent. A field's name may have invisible characters, so two fields can look alike.
 
 ## What's proved and what's tested
 
@@ -151,7 +189,7 @@ Nothing checks what a reply's timing gives away. Once a view is shared again, it
 **Also only tested:**
 - Accounts, races, crashes and disk faults.
 - That deleting a view takes little time, however much it was used, and that its visits, marks and definitions are then removed in the background.
-- That a read's memory doesn't grow with the history (src/long_history.tests), and that the largest filters are read in time on ordinary text. The first review in REVIEWS.md has a search of repetitive text that still times out.
+- That a read's memory doesn't grow with the history (src/long_history.tests), and that the largest filters are read in time on ordinary text.
 - That an inbox is counted in time with an old mark, a long filter or many saves of a sort (src/inbox_speed.tests).
 
 src/main.tests compares pages, reports, causes and inboxes with an independent model, src/cause_search.tests compares causes with another whose clock can go back, and the scripts in test/ run the built server with a full list. slow/delete_view.py takes a few minutes, so run it by hand.
