@@ -129,67 +129,25 @@ A date can also be compared with `today`, `this_week` or `this_month`, with an o
 
 ## What's proved and what's tested
 
-All the proofs share these gaps:
-- They take the server library's store and sign-in on trust.
-- They don't rule out a panic, a timeout, a busy server or full memory. So a request that's "never refused" can still get 504, 429 or 507.
-- They use the code's own filters, groups, sorts and calendar. What a filter matches, which group and place a record gets, and which day it is are only tested.
-- Except under "Saved data", they're about the functions that the handlers call. It's only tested that a handler reads its request correctly, passes on the real caller, saves what was sent, and writes the right JSON for values and groups.
+These are proved:
+- **Pages.** A visit lists exactly the records that matched when it was opened, and following `next` gives each of them once. A page stays the same whatever is saved later, while the visit is kept and you may see the view.
+- **Reports.** The earlier visit's records, plus the arrivals, minus the departures, are exactly the later visit's. No change is made up, missed or listed twice.
+- **Causes.** Each change since an earlier visit is blamed on the edit or midnight that last made the difference, as NOTES.md defines that.
+- **The inbox.** It has only views that you may see and have marked. Apart from `news`, an entry has the counts of the report that you'd get by opening the view on the same day, with nothing saved in between.
+- **Marks.** A mark only moves forward until it's deleted. While the view exists, your marked visit and your last 100 are kept.
+- **Fields.** Renaming a field or a choice, or putting choices in order, changes no view's records or groups. A field always lists each of its choices once.
+- **Access.** A request about someone else's private view is refused just as if there were no such view, and `GET /views` leaves it out. Only its owner changes a view, and only an administrator changes the fields. Nobody else changes your visits or marks, except by deleting the view.
+- **History.** No route alters a saved version of a record, of the fields or of a view that still exists.
 
-**Saved data** (src/state.stet). These are proved for every route, and are also checked at each change:
-- No route changes a saved version of a record or of the fields, or adds one in the past. The same goes for a view's definitions until the view is deleted.
-- Each edit of a record or a view is saved with the id of the member who made it, and the time and day of the change. The time is only proved to within a minute before the store's own, which stands still when the clock is set back a little. That it has their name too, which reports show as `by`, is only tested.
-- A new visit is saved with the current revision, time (to within that minute), day and mark, and is never altered. Only its reader adds or drops one, unless the view is deleted.
-- While a view exists, each reader's last 100 visits are kept. So is any visit that was the mark when one of those was opened.
-- Only its reader sets or deletes a mark, unless the view is deleted. Until it's deleted, a mark only moves forward, to a visit that's kept. Opening a view doesn't move it.
-- Only an administrator changes the fields or the order of their choices, and no field or choice is removed, nor a field given another kind. Only its owner changes a view.
+The proofs trust the server library's store and sign-in, and assume that nothing else has edited the data. They don't rule out a panic, a timeout, a busy server or full memory.
 
-The proofs below rely on the facts in src/invariants.stet, such as that a marked visit is always kept. It's proved that a new store has them, and that every route keeps them. They aren't checked at run time, so they don't cover data that something else has edited.
+These are only tested, mostly on a simulated server, and partly against an independent model:
+- What a filter matches, which group and place a record gets, and which day it is. The proofs use the code's own answers to those.
+- That each handler reads its request correctly, passes on the real caller, saves what was sent and writes the right JSON.
+- The values and groups that a report shows, whether it calls an edit a creation or a deletion, the `fields` and the member's name in a cause, and `first_visit`.
+- The inbox's `news`, its order and paging, and that it leaves out no view that you follow.
+- That no other reply gives away a private view, or someone else's visits and marks. Nothing checks what a reply's timing gives away.
+- Accounts, races, crashes and disk faults, and that old visits and deleted views' data are removed.
+- Speed and memory. The scripts in test/ run the built server with a full list.
 
-**The order of choices** (src/fields.stet, src/field_routes.stet). Proved:
-- Whatever order is saved, the field that a reply gives lists each of its choices exactly once, with its own id and name.
-- An order is accepted exactly when it's for a choice field and has each of its ids once. The field then lists them in that order. No id or name changes, nor any other field's order, and a refusal changes nothing.
-
-Only tested: that a choice which is added later goes last, and that groups and sorts follow the order.
-
-**A visit's records** (src/membership.stet, src/visit_routes.stet, src/stability.stet). Proved:
-- A visit lists a record exactly when the view's filter at that time matched the record's values at that time, for that reader and day. It lists each once, and sorting neither adds nor loses one.
-- A page is never refused while its visit is kept and the reader may see the view. It has the next `limit` of those records, and the right `total`. Following `next` gives each record once.
-- Once a page has been served, it's served again just as it was, whatever is saved meanwhile, even a new order of choices, for as long as the visit is kept and the reader may see the view. That covers its records, their order, their values and the fields' names.
-- Renaming a field or a choice leaves every view with the same records, in the same groups and order. Adding or renaming one changes no other's id or name (src/fields.stet).
-- Saving a new order of choices leaves every view with the same records, in the same groups.
-
-**Reports** (src/reports.stet, src/causes.stet, src/cause_search.stet, src/report_routes.stet, src/stability.stet). Proved:
-- A report between two visits that are kept is never refused while the reader may see the view. It starts from `since`, or else the mark that its visit was opened with, or else the visit before.
-- The earlier visit's records, plus the arrivals, minus the departures, are exactly the later visit's. Each change is real, no record is reported twice, and no change of group is missed.
-- A reply counts all of those changes, so `previous_total + arrived - left = total`. Its pages give each change once, and have the same counts and changes whenever they're read.
-- Every change since an earlier visit has a cause. It's a saved edit of that record or that view, or a midnight, between the two visits. It's the last one that brought the record in, took it out or changed its group. If the filter is the same at both visits, that's judged for an arrival or a departure as if the view hadn't been edited between them, and likewise for the grouping and a move. Otherwise, and for a record's edits, undoing an edit can take the blame from an earlier one. If the clock was set back, going back a day counts as a midnight.
-- The reply names that cause: whether it was the record or the view, with its `by` and `at`, or else its `date`.
-
-Only tested: whether a record's edit is called a creation, an edit or a deletion, the `fields` that it lists, the values and groups shown with a change (including `from_group`), `first_visit`, and that a report's text is the same each time.
-
-**Marks and the inbox** (src/marks.stet, src/tallies.stet, src/inbox_routes.stet, src/stability.stet). Proved:
-- Any visit that's kept can be marked, and the later of it and the old mark then stands. Setting or deleting a mark changes nothing else that's saved, so it alters no visit and drops none. What's proved above about serving a page or a report again holds whatever becomes of the mark.
-- Each entry in an inbox is a view that the reader may see and has marked, with their own mark.
-- If they open that view at that same moment, its report starts from that mark, and has the entry's `previous_total`, `arrived`, `left`, `moved` and `total`.
-
-Only tested: `news`, that an inbox and a visit at the same moment have the same day, that the inbox leaves out no followed view, its order and paging, and that old visits are dropped.
-
-**Private views** (src/privacy.stet, src/view_routes.stet, src/visits.stet). Proved:
-- A request about someone else's private view is refused just as if there were no such view. That covers reading, replacing, deleting and opening it, and your own visits, pages, reports and mark.
-- `GET /views` lists only your own views and shared ones.
-- Whoever may see a view can open it, and its owner can replace or delete it.
-
-It's only tested that no other reply tells you:
-- That someone else's view was created, edited or visited, for as long as it stays private.
-- Whether a shared view that's gone was made private or deleted.
-- That someone else looked at a shared view, or moved or deleted their mark on it.
-
-Nothing checks what a reply's timing gives away. Once a view is shared again, its reports can show something of its private time (NOTES.md).
-
-**Also only tested:**
-- Accounts, races, crashes and disk faults.
-- That deleting a view takes little time, however much it was used, and that its visits, marks and definitions are then removed in the background.
-- That a read's memory doesn't grow with the history (src/long_history.tests), and that the largest filters are read in time on ordinary text.
-- That an inbox is counted in time with an old mark, a long filter or many saves of a sort (src/inbox_speed.tests).
-
-src/main.tests compares pages, reports, causes and inboxes with an independent model, src/cause_search.tests compares causes with another whose clock can go back, and the scripts in test/ run the built server with a full list. slow/delete_view.py takes a few minutes, so run it by hand.
+To check all of this, run `stet prove --thorough` and `stet test --thorough --scripts`.
