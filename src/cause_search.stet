@@ -44,6 +44,11 @@ pub fn causes_of(state: State, span: Span, changes: [Change]) -> List<Step?> {
     Search(state, span, change, stretch.lens, ignores_view_edits)
   })
 
+  // Without this step, the loop's proof needs a long search.
+  prove if is_valid(state) {
+    every i, change in changes { has_reached(state, span, change, searches[i], stretch) }
+  }
+
   loop {
     invariant if is_valid(state) {
       is_stretch(state, span, stretch)

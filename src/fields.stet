@@ -142,6 +142,7 @@ pub fn Schema.put_in_order(edit self, id: FieldId, wanted: [Int]) {
   // The list has room for each choice just once, so if none is missing, it has nothing else.
   var places = List<Int>()
   for choice in 0..wanted.size {
+    // Each choice so far has its position in `wanted` as its place.
     invariant places.size == choice and are_places_in(places, wanted)
 
     places.push(wanted.find(choice) else fail not_each_choice_once())

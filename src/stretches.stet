@@ -60,7 +60,6 @@ pub fn Stretch.previous(take self, state: State, span: Span) -> Stretch? {
       step.after.revision,
       @end(span).revision,
     )
-    prove is_ending(state, span, ending)
   }
 
   // A long filter is slow to make ready, and many edits only alter the sort. So the matcher is
